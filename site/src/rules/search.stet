@@ -1,0 +1,62 @@
+// Where a lost bird goes. Nothing here can look at another bird, so it steers by its clues alone.
+//
+// Two birds that each ran to where the other had called would only swap places. So the young go to
+// their elders, and the elders mostly wait.
+import math { tau }
+import shading { Vec2, direction }
+import ./bird { Bird, Clue, second }
+import ./luck
+import ./spot { meter }
+
+const freezing_reach = 5 * meter
+const fleeing_reach = 9 * meter
+const patience = 20 * second
+
+// The place that the bird heads for, in meters, or none if it keeps still.
+pub fn goal(bird: Bird, now: Int) -> Vec2? {
+  if is_shaken(bird, now) { return none }
+  if bird.known_fox(now) is some(fox) and bird.at.is_within(fleeing_reach, fox) {
+    if bird.at.is_within(freezing_reach, fox) { return none }
+    return bird.at.meters() * 2 - fox.meters()
+  }
+
+  if elders(bird).first_where(clue => clue.is_in_sight(now)) is some(leader) {
+    return leader.at.meters() + direction(F32(bird.rank) * 2.4) * 1.2
+  }
+
+  if lead(bird, now) is some(clue) { return clue.at.meters() }
+  cast_about(bird, now)
+}
+
+// A bird that has just landed lies low for a while, and some lie low for longer than others.
+pub fn is_shaken(bird: Bird, now: Int) -> Bool {
+  now - bird.landed_at < second + luck.roll(bird.quirk, bird.landed_at) % (6 * second)
+}
+
+fn elders(bird: Bird) -> [Clue] { bird.clues[..bird.rank] }
+
+// A clue that's worth following. A bird goes a long way on an elder's, and a few steps on others.
+fn lead(bird: Bird, now: Int) -> Clue? {
+  if elders(bird).first_where(clue => is_warm(clue, bird, now, 6 * second)) is some(clue) {
+    return clue
+  }
+
+  bird.clues.first_where(clue => is_warm(clue, bird, now, 2 * second))
+}
+
+// Whatever a bird knew before it was flushed is out of date, since the others flew too.
+fn is_warm(clue: Clue, bird: Bird, now: Int, lasts: Int) -> Bool {
+  not clue.is_in_sight(now) and clue.when > bird.landed_at and now - clue.when < lasts
+}
+
+// When there's been no news for a long time, a bird circles the last known place of whoever has
+// been missing longest, and its circles widen as that clue ages.
+fn cast_about(bird: Bird, now: Int) -> Vec2? {
+  oldest = try bird.clues.min_by(clue => clue.when)
+  silence = now - max(oldest.when, bird.landed_at)
+  is_resting = (now +% bird.quirk).floor_mod(8 * second) < 3 * second
+  if silence < patience or is_resting { return none }
+
+  radius = min(F32(silence) / F32(4 * second), 30)
+  oldest.at.meters() + direction(luck.fraction(bird.quirk, silence / patience) * tau) * radius
+}
