@@ -1,0 +1,142 @@
+// A family of quail. Other modules can only change one by `step` and `flush`, so the rules here
+// hold whatever they do.
+import ./bird { Bird, Clue, Flight, huddle, second }
+import ./choice
+import ./fog { Fog }
+import ./knot { Home }
+import ./senses { Prowler }
+import ./spot { Spot }
+
+pub const largest = 8
+pub type FamilySize = Int where 4 <= it <= largest
+
+// A family searches for as long as it has no `home`.
+pub type Family {
+  pub readonly birds: List<Bird>,
+  pub readonly home: Home?,
+  pub readonly now: Int = 0,
+}
+  // Each member has its own rank, and has exactly one clue for each member.
+  claim every rank, member in @birds { member.rank == rank and member.clues.size == @birds.size }
+  claim every member in @birds {
+    every clue in member.clues { clue.when <= @now }
+  }
+  // Whenever a family isn't searching, every one of its members is there.
+  claim if @home is some(home) {
+    every member in @birds { is_present(member, home.at) }
+  }
+
+fn is_present(member: Bird, at: Spot) -> Bool {
+  claim result == (member.act is not :fly(_) and at.distance_squared(member.at) <= 250 * 250)
+
+  not member.is_flying() and at.is_within(huddle, member.at)
+}
+
+// A family that has long been together at this spot.
+pub fn Family.new(size: FamilySize, at: Spot, seed: Int) -> Family {
+  claim result.birds.size == size
+  claim every member in result.birds {
+    every rank, clue in member.clues { clue.at == result.birds[rank].at }
+  }
+
+  clues = List.filled(size, Clue { at, when: 0, sense: :seen })
+  birds = List.filled_by(size, rank => Bird { rank, quirk: seed *% largest +% rank, at, clues })
+  Family { birds, home: Home { at, since: -60 * second } }
+}
+
+// One tick: each bird acts on what it knew, then looks and listens, and then counts heads.
+pub fn Family.step(edit self, fog: Fog, fox: Prowler) {
+  claim @birds.size == old @birds.size
+
+  // A bird knows a relative's position only from its last sighting or call.
+  claim every rank, member in @birds {
+    every other, relative in @birds {
+      senses.is_honest_news(
+        (old @birds)[rank].clues[other],
+        member.clues[other],
+        member,
+        relative,
+        fog.sight_from(member.at),
+        @now,
+      )
+    }
+  }
+
+  // A bird only calls if `choose` says so, which is where its fear of the fox is proved.
+  claim every rank, member in old @birds {
+    if @birds[rank].is_calling() {
+      choice.choose(member, old @home, old @now) is :call | :answer
+    }
+  }
+
+  // No family goes on searching once all of it stands around one bird.
+  claim if @home is none {
+    every member in @birds {
+      member.is_flying() or any relative in @birds { not is_present(relative, member.at) }
+    }
+  }
+
+  (now, home) = (@now + 1, @home)
+  moved = @birds.map(member => act(member, home, @now))
+  birds = moved.map(member => perceive(member, moved, fog, fox, now))
+  self = Family { birds, home: if home is none { call_the_roll(birds, now) } else { home }, now }
+}
+
+fn act(member: Bird, home: Home?, now: Int) -> Bird {
+  claim result.rank == member.rank and result.clues == member.clues
+  claim if home is some(known) and is_present(member, known.at) { is_present(result, known.at) }
+  claim if result.is_calling() { choice.choose(member, home, now) is :call | :answer }
+
+  if member.act is :fly(flight) { return fly_on(member, flight, now + 1) }
+  match choice.choose(member, home, now) {
+    :call => Bird { ..member, act: :call, called_at: now }
+    :answer => Bird { ..member, act: :answer, called_at: now }
+    :walk(to) if may_walk(to, home) => Bird { ..member, act: :walk, at: to }
+    else => Bird { ..member, act: :keep_still }
+  }
+}
+
+// A bird that has found its family never strays from it.
+fn may_walk(to: Spot, home: Home?) -> Bool {
+  if home is some(known) { known.at.is_within(huddle, to) } else { true }
+}
+
+// A quail bursts up fast, and then glides to a stop.
+fn fly_on(member: Bird, flight: Flight, now: Int) -> Bird {
+  if now >= flight.lands {
+    return Bird { ..member, at: flight.to, act: :keep_still, landed_at: now }
+  }
+
+  left = F32(flight.lands - now) / F32(flight.lands - flight.took_off)
+  Bird {
+    ..member,
+    at: Spot.from_meters(flight.to.meters().mix(flight.from.meters(), left.pow(1.6))),
+  }
+}
+
+fn perceive(member: Bird, family: [Bird], fog: Fog, fox: Prowler, now: Int) -> Bird {
+  sight = fog.sight_from(member.at)
+  clues = List.filled_by(
+    family.size,
+    rank => senses.news_of(family[rank], member, member.clues[rank], sight, now),
+  )
+  Bird { ..member, clues, fox: senses.news_of_fox(fox, member, sight, now) }
+}
+
+// The search ends when some bird counts the whole family beside it.
+fn call_the_roll(birds: [Bird], now: Int) -> Home? {
+  counter = try birds.first_where(member => member.head_count(now) == birds.size)
+  Home { at: counter.at, since: now }
+}
+
+// Sends a bird into the air. It tells nobody where it's going, and the family has to search again.
+pub fn Family.flush(edit self, rank: Size, to: Spot) {
+  require rank < @birds.size
+  claim @birds.size == old @birds.size and @home is none and @birds[rank].is_flying()
+  claim every other, member in @birds { member.clues == (old @birds)[other].clues }
+
+  from = @birds[rank].at
+  lands = @now + second + (from.meters() - to.meters()).length().to_int_clamped(0, 100)
+  @home = none
+  @birds[rank].act = :fly(Flight { from, to, took_off: @now, lands })
+}

@@ -1,0 +1,74 @@
+import ./spot { meter }
+
+const nest = Spot { x: 100 * meter, y: 80 * meter }
+const far_fox = Prowler { at: Spot { x: 0, y: 0 } }
+
+fn run(edit family: Family, ticks: Int) {
+  mist = Fog()
+  for _ in 0..ticks { family.step(mist, far_fox) }
+}
+
+fn beside_nest(east: Int, south: Int) -> Spot {
+  Spot.nearest(nest.x + east * meter, nest.y + south * meter)
+}
+
+fn scattered(seed: Int) -> Family {
+  var family = Family(5, nest, seed)
+  for rank, place in [(-20, 0), (22, 5), (0, 25), (8, -19), (-12, -14)] {
+    family.flush(rank, beside_nest(place.0, place.1))
+  }
+
+  family
+}
+
+test "a flushed bird lands where it was sent, and its family doesn't know where that is" {
+  var family = Family(4, nest, 1)
+  family.flush(3, beside_nest(30, 0))
+  run(edit family, 4 * second)
+  expect family.birds[3].at == beside_nest(30, 0) and not family.birds[3].is_flying()
+  expect family.birds[0].clues[3] == Clue { at: nest, when: 0, sense: :seen }
+}
+
+test "a scattered family finds itself again, and then stays together" {
+  var family = scattered(each(0..20))
+  run(edit family, 10 * second)
+  expect family.home is none
+
+  run(edit family, 170 * second)
+  home = family.home else panic("The family is still searching.")
+  run(edit family, 20 * second)
+  expect family.home == home
+}
+
+test "three birds of four go on searching, however often they hear the fourth" {
+  var family = Family(4, nest, 1), heard = Set<Int>()
+  for _ in 0..100 {
+    // The eldest is kept away, by being flushed back to the same place.
+    family.flush(0, beside_nest(35, 0))
+    run(edit family, 9 * second)
+    heard.add(family.birds[1].clues[0].when)
+    expect family.home is none and family.birds[1].head_count(family.now) <= 3
+    for rank in 1..4 { family.flush(rank, nest) }
+  }
+
+  expect heard.size > 4
+}
+
+test "moving a hidden, silent bird changes nothing that its family does until it's found" {
+  var east = Family(4, nest, each(0..5)), west = copy east
+  east.flush(0, beside_nest(60, 0))
+  west.flush(0, beside_nest(-60, 10))
+  run(edit east, 25 * second)
+  run(edit west, 25 * second)
+  expect east.birds[1..] == west.birds[1..]
+}
+
+test "a family that's flung far out of earshot meets again where it parted" {
+  var family = Family(4, nest, each(0..5))
+  for rank, place in [(-95, -75), (130, 70), (-90, 70), (120, -70)] {
+    family.flush(rank, beside_nest(place.0, place.1))
+  }
+
+  run(edit family, 600 * second)
+  expect family.home is not none
+}
