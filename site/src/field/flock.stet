@@ -1,0 +1,86 @@
+// All of the meadow's families, and what sends them into the air.
+import math { tau }
+import shading { Vec2, direction, vec2 }
+import ../rules/bird { Bird, second }
+import ../rules/family { Family, FamilySize }
+import ../rules/fog { Fog }
+import ../rules/luck
+import ../rules/senses { Prowler }
+import ../rules/spot { Spot, meadow_meters }
+
+const columns = 20
+const rows = 12
+pub const family_count = columns * rows
+
+// Panic crosses the field at this many meters a second.
+const panic_speed: F32 = 22
+
+// A family that will take fright at the tick that's `due`.
+data Alarm { family: Size, due: Int }
+
+pub type Flock { pub readonly families: List<Family>, alarms: List<Alarm> = [], now: Int = 0 }
+
+// The families begin at roost, spread loosely over the meadow.
+pub fn Flock.new(seed: Int) -> Flock {
+  families = List.filled_by(family_count, id => {
+    own_seed = seed * family_count + id
+    plot = vec2(F32(id % columns), F32(id / columns))
+    jitter = vec2(luck.fraction(own_seed, 1), luck.fraction(own_seed, 2)) * 0.6 + 0.2
+    at = (plot + jitter) / vec2(F32(columns), F32(rows)) * meadow_meters
+    Family(FamilySize(4 + luck.roll(own_seed, 3) % 5), Spot.from_meters(at), own_seed)
+  })
+
+  Flock { families }
+}
+
+pub fn Flock.step(edit self, fog: Fog, fox: Prowler) {
+  @now += 1
+  for alarm in @alarms {
+    if alarm.due <= @now { scatter(edit @families[alarm.family], _ => true) }
+  }
+
+  now = @now
+  @alarms.retain(alarm => alarm.due > now)
+  for edit covey in @families { covey.step(fog, fox) }
+}
+
+// Flushes every family, in a wave that spreads from one place.
+pub fn Flock.raise_alarm(edit self, from: Vec2) {
+  @alarms = List.filled_by(@families.size, id => {
+    distance = (@families[id].birds[0].at.meters() - from).length()
+    Alarm { family: id, due: @now + (distance / panic_speed * F32(second)).to_int_clamped(0, 999) }
+  })
+}
+
+// Flushes the birds that are near a place, and returns where each one rose from. A family that's
+// together all goes up at once.
+pub fn Flock.startle(edit self, center: Spot, reach: Int) -> List<Vec2> {
+  var risen = List<Vec2>()
+  for edit covey in @families {
+    if not covey.birds.any(member => center.is_within(reach, member.at)) { continue }
+    is_together = covey.home is not none
+    risen.append(scatter(edit covey, member => is_together or center.is_within(reach, member.at)))
+  }
+
+  risen
+}
+
+fn scatter(edit covey: Family, is_frightened: fn(Bird) -> Bool) -> ignorable List<Vec2> {
+  frightened = covey.birds.filter(member => not member.is_flying() and is_frightened(member))
+  for member in frightened { covey.flush(member.rank, landing_place(member, covey.now)) }
+  frightened.map(member => member.at.meters())
+}
+
+// A bird flies off in any direction, except that it turns back from the meadow's edge.
+fn landing_place(member: Bird, now: Int) -> Spot {
+  distance = 9 + luck.fraction(member.quirk, -now - 1) * 20
+  aim = member.at.meters() + direction(luck.fraction(-member.quirk - 1, now) * tau) * distance
+  Spot.from_meters(vec2(rebound(aim.x, meadow_meters.x), rebound(aim.y, meadow_meters.y)))
+}
+
+fn rebound(place: F32, extent: F32) -> F32 {
+  (low, high) = (F32(4), extent - 4)
+  if place < low { 2 * low - place } else if place > high { 2 * high - place } else { place }
+}
+
+pub fn Flock.together_count(self) -> Size { @families.count(covey => covey.home is not none) }

@@ -1,0 +1,49 @@
+const far_fox = Prowler { at: Spot { x: 0, y: 0 } }
+
+fn run(edit flock: Flock, ticks: Int) {
+  mist = Fog()
+  for _ in 0..ticks { flock.step(mist, far_fox) }
+}
+
+test "panic spreads outward, until the whole field is searching" {
+  var flock = Flock(1)
+  expect flock.together_count() == 240
+
+  flock.raise_alarm(Vec2.zero())
+  run(edit flock, 2 * second)
+  expect flock.families[0].home is none and flock.families[239].home is not none
+  run(edit flock, 12 * second)
+  expect flock.together_count() == 0
+}
+
+test "a family that's together rises as one, and its neighbors stay down" {
+  var flock = Flock(1)
+  run(edit flock, 2 * second)
+  at = flock.families[50].birds[0].at
+  expect flock.startle(at, 10).size == flock.families[50].birds.size
+  expect flock.families[50].birds.all(member => member.is_flying())
+  expect flock.together_count() == 239
+
+  // Those that are in the air already can't be flushed again.
+  expect flock.startle(at, 10).is_empty()
+}
+
+test "a lost bird is flushed alone" {
+  var flock = Flock(1)
+  _ = flock.startle(flock.families[50].birds[0].at, 10)
+  run(edit flock, 5 * second)
+  _ = flock.startle(flock.families[50].birds[1].at, 10)
+  expect flock.families[50].birds.filter(member => member.is_flying()).map(b => b.rank) == [1]
+}
+
+test "left in peace, every family in the field comes together again" {
+  set_time_limit(2m)
+  var flock = Flock(1)
+  flock.raise_alarm(meadow_meters / 2)
+  run(edit flock, 90 * second)
+  expect flock.together_count() > 120
+  run(edit flock, 270 * second)
+  expect flock.together_count() == 240
+}
+
+expect (rebound(-6, 100), rebound(50, 100), rebound(106, 100)) == (14, 50, 86)
