@@ -1,0 +1,61 @@
+// The light, which goes from dawn through a pale day to dusk and moonlight, and the families'
+// colors.
+import math { tau }
+import shading { Camera2d, Rgb, Vec2, black, direction, floor, fract, rgb, smoothstep, srgb }
+
+// `sun` lights the ground. The fog is `bright` where it faces the sun, and `shade` where it
+// doesn't.
+pub data Sky { sun: Rgb, bright: Rgb, shade: Rgb }
+pub Sky is vector
+
+const day_seconds: F32 = 320
+
+const hours: [Sky; 4] = [
+  Sky { sun: rgb(1.15, 0.98, 0.8), bright: srgb(0xe3c4bd), shade: srgb(0x5d6693) },
+  Sky { sun: rgb(1.1, 1.15, 1), bright: srgb(0xd3dde0), shade: srgb(0x5f7f94) },
+  Sky { sun: rgb(1.25, 0.82, 0.6), bright: srgb(0xdea487), shade: srgb(0x524474) },
+  Sky { sun: rgb(0.42, 0.58, 0.9), bright: srgb(0x62799f), shade: srgb(0x141c3b) },
+]
+
+// What every shader needs to know of one frame. `pixel` is the width of one, in meters.
+pub data Light { time: F32, view: Camera2d, pixel: F32, sky: Sky, sunward: Vec2 }
+
+pub fn Light.new(time: F32, view: Camera2d, pixel: F32) -> Light {
+  hour = fract(time / day_seconds) * 4
+  index = floor(hour).to_int_clamped(0, 3)
+  (now, next) = (hours[index], hours[(index + 1) % 4])
+  sky = now + (next - now) * smoothstep(0.3, 1, fract(hour))
+  Light { time, view, pixel, sky, sunward: direction(-0.6 - hour / 4 * tau) }
+}
+
+// Where a place in the meadow is in the picture, from (0, 0) to (1, 1).
+pub fn Light.uv_of(self, at: Vec2) -> Vec2 { (at - @view.top_left) / @view.size }
+
+// A family's hue in degrees, as CSS's oklch takes it. Turning by the golden angle keeps neighbors
+// unlike each other.
+pub fn family_hue(family: Size) -> Int { family * 1375 / 10 % 360 }
+
+// This is oklch(0.76 0.17 hue), so that all families are equally bright.
+pub fn family_color(family: Size) -> Rgb {
+  tint = direction(F32(family_hue(family)) / 360 * tau) * 0.17
+  long = (0.76 + 0.3963 * tint.x + 0.2158 * tint.y).powi(3)
+  medium = (0.76 - 0.1056 * tint.x - 0.0639 * tint.y).powi(3)
+  short = (0.76 - 0.0895 * tint.x - 1.2915 * tint.y).powi(3)
+  rgb(
+    4.0767 * long - 3.3077 * medium + 0.231 * short,
+    -1.2684 * long + 2.6098 * medium - 0.3413 * short,
+    -0.0042 * long - 0.7034 * medium + 1.7076 * short,
+  ).max(black)
+}
+
+test "night is darker than dawn, and the next dawn is like the first" {
+  view = Camera2d { top_left: Vec2.zero(), size: Vec2.zero() }
+  (dawn, night) = (Light(0, view, 1).sky, Light(250, view, 1).sky)
+  expect 0 < night.bright.g < dawn.bright.g / 2
+  expect (Light(319.9, view, 1).sky.bright.g - dawn.bright.g).abs() < 0.001
+}
+
+test "the first family is pink, and the second is green" {
+  (first, second) = (family_color(0), family_color(1))
+  expect first.r > first.b > first.g and second.g > second.r > second.b
+}
