@@ -1,11 +1,10 @@
-// The page: it steps the field 60 times a second, and draws it on each frame.
+// The page: it steps the world 60 times a second, and draws it on each frame.
 import browser
 import gpu
 import graphics
-import ./camera { Camera }
-import ./field/field { Field, step_seconds }
-import ./rules/spot { meadow_meters }
+import ./field/field { step_seconds }
 import ./scene/scene { Scene }
+import ./world { World }
 
 var screen: HTMLCanvasElement? = none
 var has_gpu: Bool? = none
@@ -26,8 +25,7 @@ task find_gpu {
 task play {
   run while @has_gpu == true and @screen is some(canvas)
 
-  var world = Field(1), picture = Scene(), eye = Camera(meadow_meters / 2)
-  world.flush()
+  var place = World(), picture = Scene()
   var last_frame = await Window.next_frame(), unspent = step_seconds / 4
   loop {
     now = await Window.next_frame()
@@ -36,13 +34,13 @@ task play {
     unspent = min(unspent + F32(now - last_frame) / 1000, 15.5 * step_seconds)
     last_frame = now
     graphics.resize_to_display(canvas, most_pixels: 3_000_000)
-    eye.aspect = F32(max(canvas.width, 1)) / F32(max(canvas.height, 1))
+    place.resize(F32(max(canvas.width, 1)) / F32(max(canvas.height, 1)))
     while unspent >= step_seconds {
-      world.step()
+      place.step()
       unspent -= step_seconds
     }
 
-    picture.draw(canvas, world, eye.view())
+    picture.draw(canvas, place)
   }
 }
 

@@ -1,4 +1,6 @@
-import test_tabs { BrowserTab, TestColor, css, open_blank_tab, open_tab, wait }
+import shading { vec2 }
+import test_tabs { open_tab }
+import ./viewing { Viewing, is_brown, is_grass }
 
 with test_tabs
 
@@ -6,12 +8,12 @@ test "a browser with no GPU is told why there's no picture" {
   expect open_tab("/").is_visible("This page needs WebGPU.")
 }
 
-test "the meadow is green" {
-  tab = open_blank_tab()
-  tab.add_gpu()
-  tab.resize(320, 200)
-  tab.visit("/")
-  wait(50ms)
-  colors = List.filled_by(20, k => tab.color_at(css("canvas"), F64(k) * 16.0, 100.0))
-  expect colors.count(color => color.g > color.r and color.g > color.b) > 12
+test "flushed birds fly over a green meadow" {
+  var view = Viewing()
+  view.pass(1500ms)
+  flying =
+    view.twin.field.figures.filter(bird => bird.before.lift > 0.5 and view.shows(bird.before.at))
+  expect flying.size > 20
+  expect flying.count(bird => is_brown(view.color_at(bird.before.at))) > flying.size * 3 / 4
+  expect List.filled_by(20, k => view.color_at(vec2(100 + F32(k) * 2, 80))).count(is_grass) > 12
 }

@@ -5,6 +5,7 @@ import ../rules/senses { Prowler }
 import ../rules/spot { Spot, meadow_meters }
 import ./calls { Call }
 import ./flock { Flock }
+import ./poses { Figure }
 
 // What has to move smoothly does so at each step. The birds only think at each tick.
 pub const steps_per_second = 60
@@ -14,11 +15,15 @@ const steps_per_tick = steps_per_second / bird.second
 pub type Field {
   pub readonly flock: Flock,
   pub readonly fog: Fog,
+  pub readonly figures: List<Figure>,
   pub readonly calls: List<Call> = [],
   pub readonly steps: Size = 0,
 }
 
-pub fn Field.new(seed: Int) -> Field { Field { flock: Flock(seed), fog: Fog() } }
+pub fn Field.new(seed: Int) -> Field {
+  birds = Flock(seed)
+  Field { flock: birds, fog: Fog(), figures: poses.figures(birds) }
+}
 
 pub fn Field.time(self) -> F32 { F32(@steps) * step_seconds }
 
@@ -32,6 +37,7 @@ pub fn Field.step(edit self) {
   if not @has_just_ticked() { return }
 
   @flock.step(@fog, Prowler { at: Spot { x: 0, y: 0 } })
+  for edit figure in @figures { figure.catch_up(@flock.families[figure.family]) }
   calls.listen(edit @calls, @flock, @time())
 }
 

@@ -13,3 +13,18 @@ test "a flushed field fills with calls and answers, and each one dies away" {
   expect meadow.calls.size > 3 * murmurs and meadow.calls.any(call => call.is_answer)
   expect meadow.calls.all(call => 25.5 <= call.time <= 30.01)
 }
+
+test "a figure rises and comes down with its bird, and faces the way that it flies" {
+  var meadow = Field(1)
+  meadow.flush()
+  run(edit meadow, 4)
+  flying = meadow.figures.filter(figure => figure.before.lift > 0.8 and figure.after.lift > 0)
+  expect flying.size > 50
+  expect flying.all(figure => (figure.after.at - figure.before.at).dot(figure.after.facing) > 0)
+
+  run(edit meadow, 8)
+  for figure in meadow.figures {
+    expect figure.after.lift == 0
+    expect figure.after.at == meadow.flock.families[figure.family].birds[figure.rank].at.meters()
+  }
+}

@@ -31,6 +31,12 @@ pub fn Light.new(time: F32, view: Camera2d, pixel: F32) -> Light {
 // Where a place in the meadow is in the picture, from (0, 0) to (1, 1).
 pub fn Light.uv_of(self, at: Vec2) -> Vec2 { (at - @view.top_left) / @view.size }
 
+// Whether a place is in the picture, or within `margin` meters of it.
+pub fn Light.shows(self, at: Vec2, margin: F32) -> Bool {
+  outside = (at - @view.top_left - @view.size / 2).abs() - @view.size / 2
+  outside.x < margin and outside.y < margin
+}
+
 // A family's hue in degrees, as CSS's oklch takes it. Turning by the golden angle keeps neighbors
 // unlike each other.
 pub fn family_hue(family: Size) -> Int { family * 1375 / 10 % 360 }
