@@ -1,6 +1,8 @@
-import shading { vec2 }
+import math { tau }
+import shading { Vec2, direction, exp }
 import test_tabs { open_tab }
-import ./viewing { Viewing, is_brown, is_grass }
+import ./rules/knot
+import ./viewing { Viewing, is_brown, is_fog, is_grass, likeness }
 
 with test_tabs
 
@@ -8,12 +10,69 @@ test "a browser with no GPU is told why there's no picture" {
   expect open_tab("/").is_visible("This page needs WebGPU.")
 }
 
-test "flushed birds fly over a green meadow" {
+// Twelve places that are evenly spaced around a center.
+fn circle(center: Vec2, radius: F32) -> List<Vec2> {
+  List.filled_by(12, k => center + direction(F32(k) * tau / 12) * radius)
+}
+
+test "flushed birds fly above the fog" {
   var view = Viewing()
   view.pass(1500ms)
   flying =
-    view.twin.field.figures.filter(bird => bird.before.lift > 0.5 and view.shows(bird.before.at))
+    view.twin.field.figures.filter(bird => bird.before.lift > 0.7 and view.shows(bird.before.at))
   expect flying.size > 20
   expect flying.count(bird => is_brown(view.color_at(bird.before.at))) > flying.size * 3 / 4
-  expect List.filled_by(20, k => view.color_at(vec2(100 + F32(k) * 2, 80))).count(is_grass) > 12
+}
+
+test "a call is a ring in its family's color, and uncovers the caller and the meadow" {
+  var view = Viewing()
+  view.pass(20s)
+  now = view.twin.field.time()
+  fresh =
+    view.twin.field.calls.filter(call => 0.9 < now - call.time < 1.7 and view.shows(call.at, 5))
+  expect not fresh.is_empty()
+  for call in fresh {
+    reach = (if call.is_answer { 4.6 } else { 6 }) * (1 - exp((call.time - now) * 1.5))
+    expect circle(call.at, reach).count(at => likeness(view.color_at(at), call.family) > 0.8) >= 7
+    ground = circle(call.at, 1.6).filter(at => view.is_bare(at))
+    expect ground.count(at => is_grass(view.color_at(at))) > ground.size / 2
+    expect is_brown(view.color_at(call.at))
+  }
+}
+
+test "away from the calls there's only fog, and the birds in it are shadows" {
+  var view = Viewing()
+  view.pass(8s)
+  hidden = view.twin.field.figures
+    .map(bird => bird.before.at)
+    .filter(at => view.shows(at) and view.is_quiet(at))
+  expect hidden.size > 10
+  expect hidden.all(at => is_fog(view.color_at(at)) and is_fog(view.color_at(at + 1.2)))
+  expect hidden.count(at => view.color_at(at).g < view.color_at(at + 0.7).g - 5)
+    > hidden.size * 2 / 3
+}
+
+test "a reunion lights up the family's footprints, and ties them in a knot" {
+  var view = Viewing()
+  view.pass(60s)
+  (now, trails) = (view.twin.field.time(), view.twin.field.trails)
+  family = trails.find_where(trail => {
+    trail.knot is some(tie) and 10 < now - tie.tied < 25 and view.shows(tie.at, 3)
+  }) else panic("No family in view has just come together.")
+
+  tie = trails[family].knot else panic("It has a knot.")
+
+  strands = List.filled_by(20, k => tie.at + knot.strand(k % tie.strands, tie.strands, F32(k) / 20))
+  expect strands.count(
+    at => view.stands_out(at, tie.at + (at - tie.at).normalize_or_zero() * 2.8, family)
+  ) > 14
+
+  strides = trails[family].strides.filter(
+    stride => view.shows(stride.to) and (stride.to - tie.at).length() > 3
+  )
+  sample = List.filled_by(20, k => strides[k * strides.size / 20])
+  expect sample.count(stride => {
+    side = (stride.to - stride.from).normalize_or_zero().perpendicular()
+    view.stands_out(stride.from.mix(stride.to, 0.22) + side * 0.125, stride.to + side * 0.6, family)
+  }) > 12
 }

@@ -3,6 +3,7 @@
 import shading { Rgb, Vec2, vec2 }
 import test_tabs { BrowserTab, css, open_blank_tab, wait }
 import ./field/field
+import ./scene/light
 import ./world { World }
 
 pub const window_size: Vec2 = vec2(800, 500)
@@ -39,6 +40,16 @@ pub fn Viewing.shows(self, place: Vec2, spare: F32 = 2) -> Bool {
   low.x > 0 and low.y > 0 and high.x < window_size.x and high.y < window_size.y
 }
 
+// Whether no ring comes near a place.
+pub fn Viewing.is_quiet(self, place: Vec2) -> Bool {
+  @twin.field.calls.all(call => (call.at - place).length() > 9)
+}
+
+// Whether no bird stands on a place.
+pub fn Viewing.is_bare(self, place: Vec2) -> Bool {
+  @twin.field.figures.all(figure => (figure.before.at - place).length() > 0.7)
+}
+
 // The color that's drawn at a place in the meadow. Its channels are sRGB, from 0 to 255.
 pub fn Viewing.color_at(self, place: Vec2) -> Rgb {
   pixel = @pixel_of(place)
@@ -46,6 +57,29 @@ pub fn Viewing.color_at(self, place: Vec2) -> Rgb {
   shading.rgb(F32(color.r), F32(color.g), F32(color.b))
 }
 
+// Whether one place has clearly more of a family's color than another does.
+pub fn Viewing.stands_out(self, place: Vec2, beside: Vec2, family: Size) -> Bool {
+  change = @color_at(place) - @color_at(beside)
+  change.r + change.g + change.b > -20 and chroma(change).dot(hue_of(family)) > 12
+}
+
 pub fn is_grass(color: Rgb) -> Bool { color.g > color.r + 8 and color.g > color.b + 15 }
+
+// Fog is blue or pale, and in either case has far more blue in it than the meadow does.
+pub fn is_fog(color: Rgb) -> Bool { color.b > 85 and color.b > color.g - 12 }
+
+// How far a color leans toward a family's, from -1 to 1, whatever its brightness.
+pub fn likeness(color: Rgb, family: Size) -> F32 {
+  chroma(color).normalize_or_zero().dot(hue_of(family))
+}
+
+fn hue_of(family: Size) -> Vec2 {
+  chroma(light.family_color(family).to_srgb()).normalize_or_zero()
+}
+
+// A color's place on the color wheel, where gray is at the center.
+fn chroma(color: Rgb) -> Vec2 {
+  vec2(color.r - (color.g + color.b) / 2, (color.g - color.b) * 0.866)
+}
 
 pub fn is_brown(color: Rgb) -> Bool { color.r > color.g + 12 and color.g > color.b + 12 }

@@ -10,7 +10,7 @@ import ./spot { Spot }
 pub type Choice = call | answer | walk(Spot) | keep_still
 
 // How far a bird walks in a tick, in meters.
-const pace: F32 = 0.16
+const pace: F32 = 0.13
 
 // A call takes this long, and the bird stands still for it.
 pub const call_time = second
@@ -54,10 +54,12 @@ fn has_been_asked(bird: Bird, now: Int) -> Bool {
 }
 
 // How much the bird wants to call at this tick, before it thinks of the fox. The eldest calls most,
-// because the others gather to it.
+// because the others gather to it. A reunion is greeted, and after that the birds only murmur.
 fn urge(bird: Bird, home: Home?, is_asked: Bool, now: Int) -> Chance {
   if now - bird.called_at < 5 * second or search.is_shaken(bird, now) { return 0 }
-  if home is not none { return 6 }
+  if home is some(known) {
+    return if now - known.since < second and bird.rank < 2 { 3000 } else { 7 }
+  }
 
   match bird.clues.find_where(clue => clue.is_in_sight(now)) {
     some(0) if bird.rank == 0 => if is_asked { 400 } else { 70 }

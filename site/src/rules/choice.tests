@@ -31,7 +31,7 @@ fn steps_in(chosen: [Choice]) -> List<Spot> {
 test "a young bird walks toward where it heard its elder" {
   steps = steps_in(choices(1, 30))
   expect steps.size > 4900
-  expect steps.all(to => to.x > here.x and here.is_within(17, to))
+  expect steps.all(to => to.x > here.x and here.is_within(14, to))
 }
 
 test "an elder waits for the young to come" {

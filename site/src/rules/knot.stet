@@ -11,7 +11,7 @@ pub const radius: F32 = 1.8
 pub const swing: F32 = 0.5
 const roost_radius: F32 = 0.7
 
-pub const weaving_time = 8 * second
+pub const weaving_time = 10 * second
 
 // Where and when a family came together.
 pub data Home { at: Spot, since: Int }

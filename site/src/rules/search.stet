@@ -10,7 +10,7 @@ import ./spot { meter }
 
 const freezing_reach = 5 * meter
 const fleeing_reach = 9 * meter
-const patience = 20 * second
+const patience = 15 * second
 
 // The place that the bird heads for, in meters, or none if it keeps still.
 pub fn goal(bird: Bird, now: Int) -> Vec2? {
@@ -30,18 +30,18 @@ pub fn goal(bird: Bird, now: Int) -> Vec2? {
 
 // A bird that has just landed lies low for a while, and some lie low for longer than others.
 pub fn is_shaken(bird: Bird, now: Int) -> Bool {
-  now - bird.landed_at < second + luck.roll(bird.quirk, bird.landed_at) % (6 * second)
+  now - bird.landed_at < second + luck.roll(bird.quirk, bird.landed_at) % (9 * second)
 }
 
 fn elders(bird: Bird) -> [Clue] { bird.clues[..bird.rank] }
 
 // A clue that's worth following. A bird goes a long way on an elder's, and a few steps on others.
 fn lead(bird: Bird, now: Int) -> Clue? {
-  if elders(bird).first_where(clue => is_warm(clue, bird, now, 6 * second)) is some(clue) {
+  if elders(bird).first_where(clue => is_warm(clue, bird, now, 5 * second)) is some(clue) {
     return clue
   }
 
-  bird.clues.first_where(clue => is_warm(clue, bird, now, 2 * second))
+  bird.clues.first_where(clue => is_warm(clue, bird, now, 3 * second / 2))
 }
 
 // Whatever a bird knew before it was flushed is out of date, since the others flew too.
@@ -49,14 +49,15 @@ fn is_warm(clue: Clue, bird: Bird, now: Int, lasts: Int) -> Bool {
   not clue.is_in_sight(now) and clue.when > bird.landed_at and now - clue.when < lasts
 }
 
-// When there's been no news for a long time, a bird circles the last known place of whoever has
-// been missing longest, and its circles widen as that clue ages.
+// When there's been no news for a long time, a bird circles a relative's last known place, and its
+// circles widen as that clue ages. The young look for an elder. The eldest waits longer, and then
+// looks for whoever has been missing longest.
 fn cast_about(bird: Bird, now: Int) -> Vec2? {
-  oldest = try bird.clues.min_by(clue => clue.when)
-  silence = now - max(oldest.when, bird.landed_at)
+  sought = elders(bird).max_by(clue => clue.when) else try bird.clues.min_by(clue => clue.when)
+  silence = now - max(sought.when, bird.landed_at)
   is_resting = (now +% bird.quirk).floor_mod(8 * second) < 3 * second
-  if silence < patience or is_resting { return none }
+  if silence < (if bird.rank == 0 { 3 * patience } else { patience }) or is_resting { return none }
 
-  radius = min(F32(silence) / F32(4 * second), 30)
-  oldest.at.meters() + direction(luck.fraction(bird.quirk, silence / patience) * tau) * radius
+  radius = min(F32(silence) / F32(6 * second), 25)
+  sought.at.meters() + direction(luck.fraction(bird.quirk, silence / patience) * tau) * radius
 }

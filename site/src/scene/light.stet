@@ -3,18 +3,38 @@
 import math { tau }
 import shading { Camera2d, Rgb, Vec2, black, direction, floor, fract, rgb, smoothstep, srgb }
 
-// `sun` lights the ground. The fog is `bright` where it faces the sun, and `shade` where it
-// doesn't.
-pub data Sky { sun: Rgb, bright: Rgb, shade: Rgb }
+// `sun` lights the ground. The fog is `shade` in its hollows, `haze` on its slopes, and `crest`
+// where it catches the sun.
+pub data Sky { sun: Rgb, shade: Rgb, haze: Rgb, crest: Rgb }
 pub Sky is vector
 
 const day_seconds: F32 = 320
 
 const hours: [Sky; 4] = [
-  Sky { sun: rgb(1.15, 0.98, 0.8), bright: srgb(0xe3c4bd), shade: srgb(0x5d6693) },
-  Sky { sun: rgb(1.1, 1.15, 1), bright: srgb(0xd3dde0), shade: srgb(0x5f7f94) },
-  Sky { sun: rgb(1.25, 0.82, 0.6), bright: srgb(0xdea487), shade: srgb(0x524474) },
-  Sky { sun: rgb(0.42, 0.58, 0.9), bright: srgb(0x62799f), shade: srgb(0x141c3b) },
+  Sky {
+    sun: rgb(1.35, 1.2, 1),
+    shade: srgb(0x35466b),
+    haze: srgb(0x8394ba),
+    crest: srgb(0xf2d5c6),
+  },
+  Sky {
+    sun: rgb(1.3, 1.35, 1.2),
+    shade: srgb(0x2b556b),
+    haze: srgb(0x74a3b8),
+    crest: srgb(0xf5ecd0),
+  },
+  Sky {
+    sun: rgb(1.5, 1, 0.75),
+    shade: srgb(0x322c58),
+    haze: srgb(0x80699c),
+    crest: srgb(0xf2ab8a),
+  },
+  Sky {
+    sun: rgb(0.5, 0.7, 1.05),
+    shade: srgb(0x0c132b),
+    haze: srgb(0x2a3b66),
+    crest: srgb(0x7f9cc4),
+  },
 ]
 
 // What every shader needs to know of one frame. `pixel` is the width of one, in meters.
@@ -57,8 +77,8 @@ pub fn family_color(family: Size) -> Rgb {
 test "night is darker than dawn, and the next dawn is like the first" {
   view = Camera2d { top_left: Vec2.zero(), size: Vec2.zero() }
   (dawn, night) = (Light(0, view, 1).sky, Light(250, view, 1).sky)
-  expect 0 < night.bright.g < dawn.bright.g / 2
-  expect (Light(319.9, view, 1).sky.bright.g - dawn.bright.g).abs() < 0.001
+  expect 0 < night.haze.g < dawn.haze.g / 2
+  expect (Light(319.9, view, 1).sky.haze.g - dawn.haze.g).abs() < 0.001
 }
 
 test "the first family is pink, and the second is green" {

@@ -1,6 +1,6 @@
 // A quail from above: a plump, streaked back, a striped head and a bobbing plume.
 import gpu
-import graphics { RenderPass }
+import graphics { RenderPass, Texture }
 import shading {
   Quad, Rgb, Rgba, Vec2, black, floor, fract, rgb, saturate, sin, smoothstep, sqrt, transparent,
   vec2,
@@ -9,6 +9,7 @@ import ../field/field { Field }
 import ../field/poses { Pose }
 import ./ink { cover, oval, over, taper }
 import ./light { Light }
+import ./mist
 
 // `gait` goes from 0 when it's still to 1 when it walks. `phase` keeps birds out of step.
 data Quail { pose: Pose, color: Rgb, size: F32, gait: F32, phase: F32 }
@@ -16,12 +17,16 @@ data Quail { pose: Pose, color: Rgb, size: F32, gait: F32, phase: F32 }
 // Birds on the ground and birds in the air are drawn apart, so that the fox can go between them.
 pub type Level = ground | air
 
-pub fn draw(edit pass: RenderPass, world: Field, level: Level, lighting: Light) {
+pub fn draw(edit pass: RenderPass, world: Field, level: Level, veil: Texture, lighting: Light) {
   pass.draw_quads(
     gpu.Buffer.of(in_view(world, level, lighting)),
     :premultiplied,
-    quail => Quad.square(quail.pose.at, quail.size * (0.95 + quail.pose.lift * 2.4)),
-    (pixel, quail) => quail.paint(pixel.position_2d() - quail.pose.at, lighting),
+    quail => Quad.square(quail.pose.at, quail.size * (1.05 + quail.pose.lift * 2.4)),
+    (pixel, quail) => {
+      at = pixel.position_2d()
+      buried = mist.hidden_at(at, veil, lighting) * smoothstep(0.7, 0, quail.pose.lift)
+      quail.fogged(quail.paint(at - quail.pose.at, buried, lighting), buried, lighting)
+    },
   )
 }
 
@@ -42,9 +47,16 @@ fn in_view(world: Field, level: Level, lighting: Light) -> List<Quail> {
   })
 }
 
-fn Quail.paint(self, offset: Vec2, lighting: Light) -> Rgba {
+// Under the fog, a bird is only a soft shadow with a hint of its family's color.
+fn Quail.fogged(self, paint: Rgba, buried: F32, lighting: Light) -> Rgba {
+  shadow =
+    (lighting.sky.shade * (@color * 0.7 + 0.3)).opaque() * (paint.a * (0.3 + (1 - buried) * 2))
+  paint.mix(shadow, smoothstep(0.35, 0.85, buried))
+}
+
+fn Quail.paint(self, offset: Vec2, buried: F32, lighting: Light) -> Rgba {
   scale = @size * (1 + @pose.lift * 0.35 - @pose.crouch * 0.12)
-  blur = lighting.pixel * 1.3 / scale
+  blur = lighting.pixel * 1.3 / scale + smoothstep(0.6, 1, buried) * 0.09
   stride = sin(lighting.time * 17 + @phase) * @gait
   facing = (@pose.facing + @pose.facing.perpendicular() * (stride * 0.07)).normalize_or_zero()
   at = ink.seen_facing(offset, facing) / scale
@@ -53,7 +65,7 @@ fn Quail.paint(self, offset: Vec2, lighting: Light) -> Rgba {
   shadow = oval(at + sunward * (0.1 + @pose.lift * 1.5), vec2(0.46, 0.33 + @pose.lift * 0.2))
   body = @head(@back(@wings(at, lighting.time, blur), at, sunward, blur), at, stride, blur)
   lit = body * (lighting.sky.sun * 0.7 + 0.3).opaque()
-  lit + black.with_alpha(cover(shadow, 0.3 + blur) * (0.5 - @pose.lift * 0.32)) * (1 - body.a)
+  lit + black.with_alpha(cover(shadow, 0.3 + blur) * (0.5 - @pose.lift * 0.36)) * (1 - body.a)
 }
 
 // The wings whir as the bird climbs. They fold away as it lands.
@@ -70,7 +82,7 @@ fn Quail.wings(self, at: Vec2, time: F32, blur: F32) -> Rgba {
 }
 
 fn Quail.back(self, under: Rgba, at: Vec2, sunward: Vec2, blur: F32) -> Rgba {
-  tail = taper(at, vec2(-0.2, 0), vec2(-0.58, 0), 0.17, 0.05 + @pose.lift * 0.07)
+  tail = taper(at, vec2(-0.2, 0), vec2(-0.55, 0), 0.15, 0.08 + @pose.lift * 0.07)
   paint = over(under, rgb(0.13, 0.085, 0.06), cover(tail, blur))
 
   // Pale streaks run down the back, and the breast has the family's color.
@@ -79,21 +91,21 @@ fn Quail.back(self, under: Rgba, at: Vec2, sunward: Vec2, blur: F32) -> Rgba {
   plumage = rgb(0.33, 0.145, 0.055)
     .mix(rgb(0.9, 0.72, 0.45), smoothstep(0.42, 0.25, fleck.length()) * 0.75)
     .mix(@color, smoothstep(0.12, 0.22, at.x + at.y * at.y * 1.3))
-  outline = oval(vec2(at.x, at.y * (1 - at.x * 0.3)), vec2(0.46, 0.31 + @pose.song * 0.03))
+  outline = oval(vec2(at.x, at.y * (1 - at.x * 0.3)), vec2(0.44, 0.34 + @pose.song * 0.03))
   roundness = (1 + at.dot(sunward) * 1.3) * (0.4 + smoothstep(0, -0.12, outline) * 0.7)
   over(paint, plumage * roundness, cover(outline, blur))
 }
 
 // The head nods with each stride, stretches to call, and is drawn in to hide.
 fn Quail.head(self, under: Rgba, at: Vec2, stride: F32, blur: F32) -> Rgba {
-  from_head = at - vec2(0.4 + stride * 0.03 + @pose.song * 0.09 - @pose.crouch * 0.12, 0)
+  from_head = at - vec2(0.5 + stride * 0.03 + @pose.song * 0.09 - @pose.crouch * 0.12, 0)
   mirrored = vec2(from_head.x, from_head.y.abs())
   beak = taper(mirrored, vec2(0.1, 0), vec2(0.24, @pose.song * 0.045), 0.05, 0.012)
   brow = taper(mirrored, vec2(0.11, 0.06), vec2(-0.08, 0.115), 0.016, 0.02)
   plume = taper(from_head, vec2(0, 0), vec2(0.2, 0.13 + stride * 0.05), 0.015, 0.05)
 
   var paint = over(under, rgb(0.7, 0.45, 0.15), cover(beak, blur))
-  paint = over(paint, rgb(0.2, 0.08, 0.035), cover(oval(from_head, vec2(0.17, 0.15)), blur))
+  paint = over(paint, rgb(0.2, 0.08, 0.035), cover(oval(from_head, vec2(0.18, 0.16)), blur))
   paint = over(paint, rgb(0.95, 0.9, 0.78), cover(brow, blur))
   over(paint, rgb(0.02, 0.015, 0.02), cover(plume, blur))
 }

@@ -1,24 +1,41 @@
 // The picture of a World. Everything that lives on the GPU is here, so it can all be made again.
 import browser
+import gpu
 import graphics { Frame }
 import shading { black }
 import ../world { World }
+import ./knots
 import ./light { Light }
 import ./meadow
+import ./mist
 import ./quail
+import ./rings
+import ./threads { Thread }
 
-pub type Scene {}
+// `threads` were gathered at the tick `threads_tick`.
+pub type Scene { threads: gpu.Buffer<Thread>, threads_tick: Int = -1 }
 
-pub fn Scene.new() -> Scene { Scene {} }
+pub fn Scene.new() -> Scene { Scene { threads: gpu.Buffer.of(List<Thread>()) } }
 
-pub fn Scene.draw(self, canvas: HTMLCanvasElement, world: World) {
+pub fn Scene.draw(edit self, canvas: HTMLCanvasElement, world: World) {
   var frame = Frame.new(canvas)
   (field, view) = (world.field, world.camera.view())
   lighting = Light(field.time(), view, view.size.y / F32(frame.height))
+  if replace(edit @threads_tick, field.tick()) != field.tick() {
+    @threads = threads.gather(field.trails, lighting)
+  }
+
+  voices = rings.render(edit frame, field.calls, lighting)
+  veil = mist.render(edit frame, field.fog, voices, lighting)
+
+  // The fog goes on before the creatures do. Each of those then looks up how much of it shows.
   frame.render_to_screen(black, (edit pass) => {
     pass.camera = view
     meadow.draw(edit pass, lighting)
-    quail.draw(edit pass, field, :ground, lighting)
-    quail.draw(edit pass, field, :air, lighting)
+    pass.fill_with_alpha(:premultiplied, pixel => mist.with_grain(pixel, veil))
+    threads.draw(edit pass, @threads, veil, lighting)
+    knots.draw(edit pass, field.trails, veil, lighting)
+    quail.draw(edit pass, field, :ground, veil, lighting)
+    quail.draw(edit pass, field, :air, veil, lighting)
   })
 }
