@@ -2,6 +2,7 @@ import math { tau }
 import shading { Vec2, direction, exp }
 import test_tabs { open_tab }
 import ./rules/knot
+import ./rules/spot
 import ./viewing { Viewing, is_brown, is_fog, is_grass, likeness }
 
 with test_tabs
@@ -16,6 +17,7 @@ fn circle(center: Vec2, radius: F32) -> List<Vec2> {
 }
 
 test "flushed birds fly above the fog" {
+  set_time_limit(2m)
   var view = Viewing()
   view.pass(1500ms)
   flying =
@@ -25,14 +27,16 @@ test "flushed birds fly above the fog" {
 }
 
 test "a call is a ring in its family's color, and uncovers the caller and the meadow" {
+  set_time_limit(2m)
   var view = Viewing()
-  view.pass(20s)
-  now = view.twin.field.time()
-  fresh =
-    view.twin.field.calls.filter(call => 0.9 < now - call.time < 1.7 and view.shows(call.at, 5))
-  expect not fresh.is_empty()
-  for call in fresh {
-    reach = (if call.is_answer { 4.6 } else { 6 }) * (1 - exp((call.time - now) * 1.5))
+  view.pass(8s)
+  for _ in 0..2 {
+    call = view.pass_until(seen => seen.twin.field.calls.first_where(call => {
+      0.8 < seen.twin.field.time() - call.time < 1.25 and seen.shows(call.at, 5)
+    }))
+
+    age = view.twin.field.time() - call.time
+    reach = (if call.is_answer { 4.6 } else { 6 }) * (1 - exp(age * -1.5))
     expect circle(call.at, reach).count(at => likeness(view.color_at(at), call.family) > 0.8) >= 7
     ground = circle(call.at, 1.6).filter(at => view.is_bare(at))
     expect ground.count(at => is_grass(view.color_at(at))) > ground.size / 2
@@ -41,6 +45,7 @@ test "a call is a ring in its family's color, and uncovers the caller and the me
 }
 
 test "away from the calls there's only fog, and the birds in it are shadows" {
+  set_time_limit(2m)
   var view = Viewing()
   view.pass(8s)
   hidden = view.twin.field.figures
@@ -53,13 +58,17 @@ test "away from the calls there's only fog, and the birds in it are shadows" {
 }
 
 test "a reunion lights up the family's footprints, and ties them in a knot" {
+  set_time_limit(2m)
   var view = Viewing()
-  view.pass(60s)
-  (now, trails) = (view.twin.field.time(), view.twin.field.trails)
-  family = trails.find_where(trail => {
-    trail.knot is some(tie) and 10 < now - tie.tied < 25 and view.shows(tie.at, 3)
-  }) else panic("No family in view has just come together.")
+  family = view.pass_until(seen => seen.twin.field.trails.find_where(trail => {
+    trail.knot is some(tie)
+      and tie.left is none
+      and tie.tied > 0
+      and 10 < seen.twin.field.time() - tie.tied < 20
+      and seen.shows(tie.at, 6)
+  }))
 
+  trails = view.twin.field.trails
   tie = trails[family].knot else panic("It has a knot.")
 
   strands = List.filled_by(20, k => tie.at + knot.strand(k % tie.strands, tie.strands, F32(k) / 20))
@@ -75,4 +84,19 @@ test "a reunion lights up the family's footprints, and ties them in a knot" {
     side = (stride.to - stride.from).normalize_or_zero().perpendicular()
     view.stands_out(stride.from.mix(stride.to, 0.22) + side * 0.125, stride.to + side * 0.6, family)
   }) > 12
+}
+
+test "the fox is red with a white tip to its tail, and the view follows it" {
+  set_time_limit(2m)
+  var view = Viewing()
+  view.pass(15s)
+  hunter = view.twin.field.fox
+  expect (hunter.at() - spot.meadow_meters / 2).length() > 4
+  for joint in [0, 1, 2, 4] {
+    fur = view.color_at(hunter.spine[joint])
+    expect fur.r > 180 and fur.g < 140 and fur.b < 80
+  }
+
+  tip = view.color_at(hunter.spine[5].mix(hunter.spine[6], 0.5))
+  expect tip.r > 200 and tip.g > 190 and tip.b > 170
 }

@@ -21,11 +21,32 @@ pub fn Viewing.new() -> Viewing {
 
 // Lets time pass, and only draws the end of it, since the tests' GPU is slow.
 pub fn Viewing.pass(edit self, time: Duration) {
+  @step_twin(time)
+  @run_page(time)
+}
+
+// Lets time pass until there's something to look at, and returns it.
+pub fn Viewing.pass_until<T: Copy + Owned>(edit self, find: fn(Viewing) -> T?) -> T {
+  for halves in 1..240 {
+    @step_twin(500ms)
+    if find(self) is some(found) {
+      @run_page(500ms * halves)
+      return found
+    }
+  }
+
+  panic("It didn't happen in two minutes.")
+}
+
+fn Viewing.step_twin(edit self, time: Duration) {
+  for _ in 0..time.ms() * field.steps_per_second / 1000 { @twin.step() }
+}
+
+fn Viewing.run_page(self, time: Duration) {
   @tab.set_gpu_drawing(false)
   wait(time)
   @tab.set_gpu_drawing(true)
   wait(0ms)
-  for _ in 0..time.ms() * field.steps_per_second / 1000 { @twin.step() }
 }
 
 // Where a place in the meadow is in the window, in pixels.

@@ -15,4 +15,7 @@ pub fn World.new() -> World {
 // `aspect` is the window's width over its height.
 pub fn World.resize(edit self, aspect: F32) { @camera.aspect = aspect }
 
-pub fn World.step(edit self) { @field.step() }
+pub fn World.step(edit self) {
+  @field.step()
+  @camera.follow(@field.fox.at(), field.step_seconds)
+}

@@ -1,10 +1,11 @@
 // Everything that happens in the meadow, with nothing about how it looks.
 import ../rules/bird
 import ../rules/fog { Fog }
-import ../rules/senses { Prowler }
 import ../rules/spot { Spot, meadow_meters }
 import ./calls { Call }
 import ./flock { Flock }
+import ./fox { Fox, Plan }
+import ./instinct { Instinct }
 import ./poses { Figure }
 import ./trails { Trail }
 
@@ -13,13 +14,23 @@ pub const steps_per_second = 60
 pub const step_seconds: F32 = 1.0 / 60
 const steps_per_tick = steps_per_second / bird.second
 
+// Birds fly up if the fox steps or lands this close to them.
+const tread_reach = 150
+const pounce_reach = 400
+
+const obedience_seconds: F32 = 12
+
+// `wild_at` is when the fox goes back to hunting by itself.
 pub type Field {
   pub readonly flock: Flock,
   pub readonly fog: Fog,
   pub readonly figures: List<Figure>,
   pub readonly trails: List<Trail>,
   pub readonly calls: List<Call> = [],
+  pub readonly fox: Fox = Fox(meadow_meters / 2),
   pub readonly steps: Size = 0,
+  instinct: Instinct = Instinct(),
+  wild_at: F32 = 0,
 }
 
 pub fn Field.new(seed: Int) -> Field {
@@ -41,14 +52,28 @@ pub fn Field.tick(self) -> Size { @steps / steps_per_tick }
 
 fn Field.has_just_ticked(self) -> Bool { @steps % steps_per_tick == 0 }
 
+pub fn Field.is_fox_wild(self) -> Bool { @time() >= @wild_at }
+
 pub fn Field.step(edit self) {
   @steps += 1
+  if @fox.step(step_seconds, @time()) { @startle(pounce_reach) }
   if not @has_just_ticked() { return }
 
-  @flock.step(@fog, Prowler { at: Spot { x: 0, y: 0 } })
+  if @fox.lift() == 0 { @startle(tread_reach) }
+  @flock.step(@fog, @fox.as_prowler())
   for edit figure in @figures { figure.catch_up(@flock.families[figure.family]) }
   for id, covey in @flock.families { @trails[id].catch_up(covey) }
   calls.listen(edit @calls, @flock, @time())
+  if @is_fox_wild() and @instinct.plan(@fox, @calls, @time()) is some(plan) { @fox.plan = plan }
 }
 
-pub fn Field.flush(edit self) { @flock.raise_alarm(meadow_meters / 2) }
+// A quail is always quicker than the fox, so the worst that happens to one is a fright.
+fn Field.startle(edit self, reach: Int) { _ = @flock.startle(Spot.from_meters(@fox.at()), reach) }
+
+// Has the fox do as the viewer says, and hold off hunting for a while.
+pub fn Field.command(edit self, plan: Plan) {
+  @fox.plan = plan
+  @wild_at = @time() + obedience_seconds
+}
+
+pub fn Field.flush(edit self) { @flock.raise_alarm(@fox.at()) }

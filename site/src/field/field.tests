@@ -1,3 +1,5 @@
+import shading
+
 pub fn run(edit meadow: Field, seconds: Int) {
   for _ in 0..seconds * steps_per_second { meadow.step() }
 }
@@ -27,4 +29,27 @@ test "a figure rises and comes down with its bird, and faces the way that it fli
     expect figure.after.lift == 0
     expect figure.after.at == meadow.flock.families[figure.family].birds[figure.rank].at.meters()
   }
+}
+
+test "a pounce flushes a family, and a fox that stands back doesn't" {
+  var meadow = Field(1)
+  id = 150
+  nest = meadow.flock.families[id].birds[0].at.meters()
+  meadow.fox = Fox(nest - shading.vec2(5, 0))
+  meadow.command(:stand)
+  run(edit meadow, 5)
+  expect meadow.flock.families[id].home is not none
+
+  meadow.command(:spring(nest - shading.vec2(2.8, 0), fox.creep))
+  run(edit meadow, 1)
+  expect meadow.flock.families[id].birds.all(member => member.is_flying())
+}
+
+test "a fox that's left alone goes hunting" {
+  var meadow = Field(1)
+  meadow.command(:stand)
+  run(edit meadow, 11)
+  expect meadow.fox.at() == meadow_meters / 2 and not meadow.is_fox_wild()
+  run(edit meadow, 9)
+  expect (meadow.fox.at() - meadow_meters / 2).length() > 2 and meadow.is_fox_wild()
 }

@@ -8,6 +8,7 @@ import ./knots
 import ./light { Light }
 import ./meadow
 import ./mist
+import ./pelt
 import ./quail
 import ./rings
 import ./threads { Thread }
@@ -36,6 +37,7 @@ pub fn Scene.draw(edit self, canvas: HTMLCanvasElement, world: World) {
     threads.draw(edit pass, @threads, veil, lighting)
     knots.draw(edit pass, field.trails, veil, lighting)
     quail.draw(edit pass, field, :ground, veil, lighting)
+    pelt.draw(edit pass, field.fox, veil, lighting)
     quail.draw(edit pass, field, :air, veil, lighting)
   })
 }

@@ -1,0 +1,107 @@
+// The fox's body: how it walks, turns and pounces. The viewer or its instinct gives it a Plan.
+import math { tau }
+import shading { Vec2, clamp, direction, exp, saturate, sin, vec2 }
+import ../rules/senses { Prowler }
+import ../rules/spot { Spot, meadow_meters, meter }
+
+// These are in meters a second. A creeping fox makes no sound.
+pub const creep: F32 = 2.2
+pub const sprint: F32 = 8
+
+const leap_meters: F32 = 6.5
+const leap_seconds: F32 = 0.65
+
+// To spring, the fox comes within a leap of the place, and then pounces on it.
+pub type Plan = stand | walk(to: Vec2, pace: F32) | spring(on: Vec2, pace: F32)
+
+data Leap { from: Vec2, to: Vec2, progress: F32 = 0 }
+
+// How far each joint is behind the last: the shoulders, waist and hips, and then four in the tail.
+const bones: [F32; 7] = [0, 0.6, 0.6, 0.5, 0.5, 0.5, 0.45]
+
+// `stride` is the angle that the legs have reached in their cycle.
+pub type Fox {
+  pub readonly spine: [Vec2; 7],
+  pub readonly facing: Vec2 = vec2(1, 0),
+  pub readonly speed: F32 = 0,
+  pub readonly stride: F32 = 0,
+  pub plan: Plan = :stand,
+  leap: Leap? = none,
+}
+
+pub fn Fox.new(at: Vec2) -> Fox {
+  var fox = Fox { spine: [at; 7] }
+  for joint in 1..7 {
+    fox.spine[joint] = fox.spine[joint - 1] - vec2(bones[joint], 0)
+  }
+
+  fox
+}
+
+pub fn Fox.at(self) -> Vec2 { @spine[0] }
+
+// From 0 on the ground to 1 at the top of a leap.
+pub fn Fox.lift(self) -> F32 {
+  if @leap is some(leap) { sin(leap.progress * tau / 2) } else { 0 }
+}
+
+// The fox as the birds can sense it. The faster it goes, the farther off they hear it.
+pub fn Fox.as_prowler(self) -> Prowler {
+  noise = (@speed - creep - 0.3) * 2.8 * F32(meter)
+  Prowler { at: Spot.from_meters(@at()), noise: noise.to_int_clamped(0, 16 * meter) }
+}
+
+// Returns whether a pounce has just landed.
+pub fn Fox.step(edit self, seconds: F32, time: F32) -> Bool {
+  is_leaping = @leap is not none
+  if is_leaping { @soar(seconds) } else { @follow_plan(seconds) }
+  @spine[0] = @at().max(vec2(1, 1)).min(meadow_meters - 1)
+  @trail_body(seconds, time)
+  is_leaping and @leap is none
+}
+
+fn Fox.follow_plan(edit self, seconds: F32) {
+  match @plan {
+    :stand => @move(@at(), 0, seconds)
+    :walk(to, pace) => @move(to, min(pace, max((to - @at()).length() - 0.8, 0) * 0.9), seconds)
+    :spring(on, pace) if (on - @at()).length() > leap_meters => @move(on, pace, seconds)
+    :spring(on, _) => (@leap, @plan) = (Leap { from: @at(), to: on }, :stand)
+  }
+}
+
+// The fox slows down for a sharp turn.
+fn Fox.move(edit self, goal: Vec2, pace: F32, seconds: F32) {
+  turn = @turn_toward(goal, seconds * min(pace, 1) * 5)
+  @speed += (pace * (1 - saturate(turn.abs() / 2) * 0.6) - @speed) * (1 - exp(-6 * seconds))
+  @spine[0] += @facing * (@speed * seconds)
+  @stride = shading.modulo(@stride + @speed.sqrt() * seconds * 5, tau)
+}
+
+// Turns by up to `limit` radians, and returns how far there was to turn.
+fn Fox.turn_toward(edit self, goal: Vec2, limit: F32) -> ignorable F32 {
+  wanted = goal - @at()
+  if wanted.length() < 0.01 { return 0 }
+  turn = @facing.cross(wanted).atan2(@facing.dot(wanted))
+  @facing = @facing.rotate(direction(clamp(turn, -limit, limit))).normalize_or_zero()
+  turn
+}
+
+fn Fox.soar(edit self, seconds: F32) {
+  leap = @leap else return
+  progress = min(leap.progress + seconds / leap_seconds, 1)
+  @turn_toward(leap.to, seconds * 14)
+  @spine[0] = leap.from.mix(leap.to, progress)
+  @speed = (leap.to - leap.from).length() / leap_seconds * (1 - progress * 0.8)
+  @leap = if progress < 1 { Leap { ..leap, progress } } else { none }
+}
+
+// Each joint is dragged after the one before it, and eases into line. The tail also sways.
+fn Fox.trail_body(edit self, seconds: F32, time: F32) {
+  var backward = @facing * -1
+  for joint in 1..7 {
+    sway: F32 = if joint < 3 { 0 } else { sin(time * 1.7 - F32(joint) * 0.7) * 0.3 }
+    dragged = (@spine[joint] - @spine[joint - 1]).normalize_or_zero()
+    backward = dragged.mix(backward.rotate(direction(sway)), seconds * 7).normalize_or_zero()
+    @spine[joint] = @spine[joint - 1] + backward * bones[joint]
+  }
+}
