@@ -1,7 +1,8 @@
-// The page: it steps the world 60 times a second, and draws it on each frame.
+// The page: it passes input to the world, steps it 60 times a second, and draws it on each frame.
 import browser
 import gpu
 import graphics
+import ./controls
 import ./field/field { step_seconds }
 import ./scene/scene { Scene }
 import ./world { World }
@@ -22,19 +23,31 @@ task find_gpu {
   }
 }
 
+// The world outlives the GPU, and waits while there's none.
 task play {
-  run while @has_gpu == true and @screen is some(canvas)
+  run while @screen is some(canvas)
 
-  var place = World(), picture = Scene()
-  var last_frame = await Window.next_frame(), unspent = step_seconds / 4
+  var place = World()
+  loop {
+    started = await Window.next_frame()
+    if @has_gpu == true { await animate(edit place, canvas, started) }
+  }
+}
+
+// Runs until the GPU is lost. Frame times are in milliseconds.
+fn animate(edit place: World, canvas: HTMLCanvasElement, started: F64) {
+  var picture = Scene(), last_frame = started, unspent = step_seconds / 4
   loop {
     now = await Window.next_frame()
+    if @has_gpu != true { return }
+
+    graphics.resize_to_display(canvas, most_pixels: 3_000_000)
+    place.resize(F32(max(canvas.width, 1)) / F32(max(canvas.height, 1)))
+    for input in controls.collect() { place.obey(input) }
 
     // Steps are all the same length. A hidden tab gets no frames, so the gap is limited.
     unspent = min(unspent + F32(now - last_frame) / 1000, 15.5 * step_seconds)
     last_frame = now
-    graphics.resize_to_display(canvas, most_pixels: 3_000_000)
-    place.resize(F32(max(canvas.width, 1)) / F32(max(canvas.height, 1)))
     while unspent >= step_seconds {
       place.step()
       unspent -= step_seconds
@@ -45,8 +58,19 @@ task play {
 }
 
 view Page() {
-  <main>
-    <canvas role="img" aria-label="A meadow" on.mount={@screen = element}></canvas>
+  <main on.keydown={controls.steer(event, true)} on.keyup={controls.steer(event, false)}>
+    <canvas
+      role="img"
+      aria-label="A foggy meadow, where scattered quail call to each other and a fox prowls"
+      tabindex="0"
+      autofocus
+      on.mount={@screen = element}
+      on.pointerdown={controls.press(event)}
+      on.pointermove={controls.move(event)}
+      on.pointerup={controls.lift(event)}
+      on.pointercancel={controls.cancel(event)}
+      on.wheel={controls.turn_wheel(event)}
+    ></canvas>
     if @has_gpu == false { <p>"This page needs WebGPU."</p> }
   </main>
 }

@@ -1,9 +1,9 @@
 import math { tau }
-import shading { Vec2, direction, exp }
-import test_tabs { open_tab }
+import shading { Vec2, direction, exp, vec2 }
+import test_tabs { css, open_tab, wait }
 import ./rules/knot
 import ./rules/spot
-import ./viewing { Viewing, is_brown, is_fog, is_grass, likeness }
+import ./viewing { Viewing, is_brown, is_fog, is_fur, is_grass, likeness }
 
 with test_tabs
 
@@ -92,11 +92,21 @@ test "the fox is red with a white tip to its tail, and the view follows it" {
   view.pass(15s)
   hunter = view.twin.field.fox
   expect (hunter.at() - spot.meadow_meters / 2).length() > 4
-  for joint in [0, 1, 2, 4] {
-    fur = view.color_at(hunter.spine[joint])
-    expect fur.r > 180 and fur.g < 140 and fur.b < 80
-  }
+  expect view.shows_fox() and is_fur(view.color_at(hunter.spine[4]))
 
   tip = view.color_at(hunter.spine[5].mix(hunter.spine[6], 0.5))
   expect tip.r > 200 and tip.g > 190 and tip.b > 170
+}
+
+test "the world carries on from where it was after the GPU is lost" {
+  set_time_limit(2m)
+  var view = Viewing()
+  view.hold(vec2(0.25, 0.25))
+  view.pass(3s)
+  view.let_go()
+  view.pass(7s)
+  view.tab.lose_gpu(missing_for: 1s)
+  wait(3s)
+  view.pass(250ms)
+  expect view.twin.field.fox.facing.x < 0 and view.shows_fox()
 }

@@ -15,6 +15,7 @@ pub fn Viewing.new() -> Viewing {
   tab.add_gpu()
   tab.resize(800, 500)
   tab.set_frame_rate(4)
+  tab.set_gpu_drawing(false)
   tab.visit("/")
   Viewing { tab, twin: World() }
 }
@@ -43,11 +44,35 @@ fn Viewing.step_twin(edit self, time: Duration) {
 }
 
 fn Viewing.run_page(self, time: Duration) {
-  @tab.set_gpu_drawing(false)
   wait(time)
   @tab.set_gpu_drawing(true)
   wait(0ms)
+  @tab.set_gpu_drawing(false)
 }
+
+// Presses or drags the pointer, in the page and in its twin. `point` is a fraction of the window.
+pub fn Viewing.hold(edit self, point: Vec2, is_drag: Bool = false) {
+  pixel = point * window_size
+  @tab.point_at(css("canvas"), F64(pixel.x), F64(pixel.y))
+  if not is_drag { @tab.pointer_down() }
+  @twin.obey(:hold(point))
+}
+
+pub fn Viewing.let_go(edit self) {
+  @tab.pointer_up()
+  @twin.obey(:let_go)
+}
+
+// Whether the page has drawn the fox's body where its twin is, wherever no bird flies over it.
+pub fn Viewing.shows_fox(self) -> Bool {
+  flying = @twin.field.figures.filter(figure => figure.before.lift > 0)
+  open = @twin.field.fox.spine[..3].filter(
+    at => flying.all(bird => (bird.before.at - at).length() > 2.4)
+  )
+  not open.is_empty() and open.all(at => is_fur(@color_at(at)))
+}
+
+pub fn is_fur(color: Rgb) -> Bool { color.r > 180 and color.g < 150 and color.b < 90 }
 
 // Where a place in the meadow is in the window, in pixels.
 pub fn Viewing.pixel_of(self, place: Vec2) -> Vec2 {

@@ -45,6 +45,10 @@ pub fn Fox.lift(self) -> F32 {
   if @leap is some(leap) { sin(leap.progress * tau / 2) } else { 0 }
 }
 
+pub fn Fox.is_about_to_leap(self) -> Bool {
+  @plan is :spring(on, _) and (on - @at()).length() <= leap_meters
+}
+
 // The fox as the birds can sense it. The faster it goes, the farther off they hear it.
 pub fn Fox.as_prowler(self) -> Prowler {
   noise = (@speed - creep - 0.3) * 2.8 * F32(meter)
@@ -64,7 +68,7 @@ fn Fox.follow_plan(edit self, seconds: F32) {
   match @plan {
     :stand => @move(@at(), 0, seconds)
     :walk(to, pace) => @move(to, min(pace, max((to - @at()).length() - 0.8, 0) * 0.9), seconds)
-    :spring(on, pace) if (on - @at()).length() > leap_meters => @move(on, pace, seconds)
+    :spring(on, pace) if not @is_about_to_leap() => @move(on, pace, seconds)
     :spring(on, _) => (@leap, @plan) = (Leap { from: @at(), to: on }, :stand)
   }
 }

@@ -1,0 +1,45 @@
+// Each of these leaves the fox away from the middle of the window, where it would be by default.
+import test_tabs { css }
+import ./viewing { Viewing }
+
+with test_tabs
+
+test "holding leads the fox, and a quick click makes it pounce" {
+  set_time_limit(2m)
+  var view = Viewing()
+  view.hold(vec2(0.25, 0.25))
+  view.pass(2s)
+  expect view.twin.field.fox.at().x < 112 and view.shows_fox()
+
+  view.let_go()
+  view.hold(vec2(0.5, 0.75))
+  view.let_go()
+  view.twin.obey(:tap(vec2(0.5, 0.75)))
+  _ = view.pass_until(seen => if seen.twin.field.fox.lift() > 0 { true } else { none })
+  expect view.shows_fox()
+}
+
+test "the arrow keys steer the fox until they're let go" {
+  set_time_limit(2m)
+  var view = Viewing()
+  view.pass(6s)  // By now the birds have landed, and none hides the fox.
+  view.tab.key_down("down")
+  view.tab.key_down("left")
+  view.twin.obey(:steer(vec2(-1, 1), false))
+  view.pass(2s)
+  expect view.twin.field.fox.at().y > 85 and view.shows_fox()
+
+  view.tab.key_up("down")
+  view.twin.obey(:steer(vec2(-1, 0), false))
+  view.pass(2s)
+  expect view.shows_fox()
+}
+
+test "the wheel zooms" {
+  set_time_limit(2m)
+  var view = Viewing()
+  view.tab.scroll_by(css("canvas"), 0.0, -300.0)
+  view.twin.obey(:zoom(F32(gestures.wheel(PointerEvent { dy: -300.0 }, always_zooms: true).scale)))
+  view.pass(5s)
+  expect view.twin.camera.view().size.x < 50 and view.shows_fox()
+}

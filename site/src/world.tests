@@ -1,0 +1,40 @@
+import shading { vec2 }
+
+fn run(edit world: World, seconds: F32) {
+  for _ in 0..(seconds * 60).to_int_clamped() { world.step() }
+}
+
+test "the fox keeps going toward a held point, and stops soon after it's let go" {
+  var world = World()
+  start = world.field.fox.at()
+  world.obey(:hold(vec2(0.5, 0.1)))
+  run(edit world, 4)
+  expect world.field.fox.at().y < start.y - 20 and (world.field.fox.at().x - start.x).abs() < 3
+
+  world.obey(:let_go)
+  run(edit world, 7)
+  expect world.field.fox.speed < 0.2
+}
+
+test "a tap sends the fox to pounce on the place that was tapped" {
+  var world = World()
+  place = world.camera.place_under(vec2(0.2, 0.7))
+  world.obey(:tap(vec2(0.2, 0.7)))
+  run(edit world, 6)
+  expect (world.field.fox.at() - place).length() < 0.5
+}
+
+test "the keys steer at a run or a creep, and the fox can pounce meanwhile" {
+  var world = World()
+  world.obey(:steer(vec2(-1, 0), false))
+  run(edit world, 2)
+  expect world.field.fox.facing.x < -0.99 and world.field.fox.as_prowler().noise > 0
+
+  world.obey(:steer(vec2(-1, 0), true))
+  run(edit world, 2)
+  expect world.field.fox.speed > 2 and world.field.fox.as_prowler().noise == 0
+
+  world.obey(:pounce)
+  run(edit world, 0.3)
+  expect world.field.fox.lift() > 0.9
+}
