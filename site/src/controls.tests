@@ -43,3 +43,27 @@ test "the wheel zooms" {
   view.pass(5s)
   expect view.twin.camera.view().size.x < 50 and view.shows_fox()
 }
+
+// The fog's colors along a row, after the pointer has gone from `start` to the same place each
+// time.
+fn fog_after_drag(start: F32) -> List<shading.Rgb> {
+  var view = Viewing()
+  view.skip(5s)
+  for k in 0..=5 {
+    view.hold(vec2(shading.mix(start, 0.6, F32(k) / 5), 0.2), is_drag: k > 0)
+    view.skip(100ms)
+  }
+
+  view.let_go()
+  view.pass(1s)
+  colors = List.filled_by(20, k => view.color_at(vec2(104 + F32(k), 68)))
+  view.tab.close()
+  colors
+}
+
+test "dragging visibly rolls the fog" {
+  set_time_limit(2m)
+  (held, dragged) = (fog_after_drag(0.6), fog_after_drag(0.2))
+  changes = List.filled_by(20, k => (held[k].r - dragged[k].r).abs())
+  expect changes.count(change => change > 20) >= 5
+}

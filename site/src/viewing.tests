@@ -26,6 +26,12 @@ pub fn Viewing.pass(edit self, time: Duration) {
   @run_page(time)
 }
 
+// Lets time pass with nothing drawn.
+pub fn Viewing.skip(edit self, time: Duration) {
+  @step_twin(time)
+  wait(time)
+}
+
 // Lets time pass until there's something to look at, and returns it.
 pub fn Viewing.pass_until<T: Copy + Owned>(edit self, find: fn(Viewing) -> T?) -> T {
   for halves in 1..240 {

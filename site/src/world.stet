@@ -4,6 +4,9 @@ import shading { Vec2 }
 import ./camera { Camera }
 import ./field/field { Field, step_seconds }
 import ./field/fox { creep, sprint }
+import ./field/wind { Gust }
+
+const steps_per_sweep = 5
 
 // What the viewer can do. A point runs from (0, 0) to (1, 1) across the window.
 pub type Input =
@@ -15,11 +18,13 @@ pub type Input =
   | zoom(factor: F32)
   | flush
 
-// `hand` is the point that's held down, and `heading` is where the keys steer.
+// `hand` is the point that's held down, and `swept_from` is where it was when it last pushed the
+// fog. `heading` is where the keys steer.
 pub type World {
   pub readonly field: Field,
   pub readonly camera: Camera,
   hand: Vec2? = none,
+  swept_from: Vec2? = none,
   heading: Vec2 = Vec2.zero(),
   is_creeping: Bool = false,
 }
@@ -36,7 +41,7 @@ pub fn World.resize(edit self, aspect: F32) { @camera.aspect = aspect }
 pub fn World.obey(edit self, input: Input) {
   match input {
     :hold(point) => @hand = point
-    :let_go => @hand = none
+    :let_go => (@hand, @swept_from) = (none, none)
     :tap(point) => @field.command(:spring(@camera.place_under(point), sprint))
     :steer(heading, is_creeping) => (@heading, @is_creeping) = (heading, is_creeping)
     :pounce => @field.command(:spring(@field.fox.at() + @field.fox.facing * 6, sprint))
@@ -48,8 +53,23 @@ pub fn World.obey(edit self, input: Input) {
 pub fn World.step(edit self) {
   // A pounce that's been ordered from close by is allowed to start, even while the fox is steered.
   if not @field.fox.is_about_to_leap() { @lead_fox() }
+  if @field.steps % steps_per_sweep == 0 { @sweep_fog() }
   @field.step()
   @camera.follow(@field.fox.at(), step_seconds)
+}
+
+// Only the hand's own movement pushes the fog, and not the camera's. The hand is the same size in
+// the window at any zoom, so from far off it rolls whole banks.
+fn World.sweep_fog(edit self) {
+  point = @hand else return
+  from = replace(edit @swept_from, point) else return
+  size = @camera.view().size
+  radius = max((size.x * size.y).sqrt() * 0.085, 2.5)
+  swept = (point - from) * size
+  if swept.length() < radius * 0.03 { return }
+
+  velocity = swept.normalize_or_zero() * min(swept.length() * 3, radius * 2.5)
+  @field.blow(Gust { at: @camera.place_under(point.mix(from, 0.5)), velocity, radius })
 }
 
 fn World.lead_fox(edit self) {

@@ -1,4 +1,5 @@
 import shading { vec2 }
+import ./rules/spot { Spot }
 
 fn run(edit world: World, seconds: F32) {
   for _ in 0..(seconds * 60).to_int_clamped() { world.step() }
@@ -37,4 +38,21 @@ test "the keys steer at a run or a creep, and the fox can pounce meanwhile" {
   world.obey(:pounce)
   run(edit world, 0.3)
   expect world.field.fox.lift() > 0.9
+}
+
+test "dragging rolls the fog the same way, and only holding doesn't" {
+  var dragged = World(), held = World()
+  for k in 0..=40 {
+    dragged.obey(:hold(vec2(0.2 + F32(k) * 0.01, 0.15)))
+    held.obey(:hold(vec2(0.6, 0.15)))
+    dragged.step()
+    held.step()
+  }
+
+  expect held.field.gusts.all(gust => (gust.at - held.field.fox.at()).length() < 5)
+  run(edit dragged, 1)
+  run(edit held, 1)
+  (behind, ahead) = (Spot { x: 10_400, y: 6700 }, Spot { x: 13_100, y: 6700 })
+  expect dragged.field.fog.sight_from(behind) > held.field.fog.sight_from(behind) + 50
+  expect dragged.field.fog.sight_from(ahead) < held.field.fog.sight_from(ahead) - 50
 }

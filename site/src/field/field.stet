@@ -1,4 +1,6 @@
 // Everything that happens in the meadow, with nothing about how it looks.
+import math { tau }
+import shading { direction }
 import ../rules/bird
 import ../rules/fog { Fog }
 import ../rules/spot { Spot, meadow_meters }
@@ -8,6 +10,7 @@ import ./fox { Fox, Plan }
 import ./instinct { Instinct }
 import ./poses { Figure }
 import ./trails { Trail }
+import ./wind { Gust }
 
 // What has to move smoothly does so at each step. The birds only think at each tick.
 pub const steps_per_second = 60
@@ -27,6 +30,7 @@ pub type Field {
   pub readonly figures: List<Figure>,
   pub readonly trails: List<Trail>,
   pub readonly calls: List<Call> = [],
+  pub readonly gusts: List<Gust> = [],
   pub readonly fox: Fox = Fox(meadow_meters / 2),
   pub readonly steps: Size = 0,
   instinct: Instinct = Instinct(),
@@ -50,22 +54,39 @@ pub fn Field.tick_progress(self) -> F32 { F32(@steps % steps_per_tick) / F32(ste
 
 pub fn Field.tick(self) -> Size { @steps / steps_per_tick }
 
-fn Field.has_just_ticked(self) -> Bool { @steps % steps_per_tick == 0 }
-
 pub fn Field.is_fox_wild(self) -> Bool { @time() >= @wild_at }
 
 pub fn Field.step(edit self) {
   @steps += 1
-  if @fox.step(step_seconds, @time()) { @startle(pounce_reach) }
-  if not @has_just_ticked() { return }
+  wind.drift(edit @gusts, step_seconds)
+  if @fox.step(step_seconds, @time()) { @land_pounce() }
+  if @steps % steps_per_tick == 0 { @run_tick() }
+}
 
+fn Field.run_tick(edit self) {
   if @fox.lift() == 0 { @startle(tread_reach) }
+  if @tick() % 3 == 0 and @fox.speed > 0.5 {
+    @blow(Gust { at: @fox.at(), velocity: @fox.facing * (@fox.speed * 0.5), radius: 2.2 })
+  }
+
+  wind.roll_fog(edit @fog, @gusts, @time())
   @flock.step(@fog, @fox.as_prowler())
   for edit figure in @figures { figure.catch_up(@flock.families[figure.family]) }
   for id, covey in @flock.families { @trails[id].catch_up(covey) }
   calls.listen(edit @calls, @flock, @time())
   if @is_fox_wild() and @instinct.plan(@fox, @calls, @time()) is some(plan) { @fox.plan = plan }
 }
+
+// The fog bursts outward from where the fox comes down.
+fn Field.land_pounce(edit self) {
+  @startle(pounce_reach)
+  for k in 0..5 {
+    outward = @fox.facing.rotate(direction(F32(k) * tau / 5))
+    @blow(Gust { at: @fox.at() + outward * 2.5, velocity: outward * 7, radius: 2.2 })
+  }
+}
+
+pub fn Field.blow(edit self, gust: Gust) { wind.blow(edit @gusts, gust) }
 
 // A quail is always quicker than the fox, so the worst that happens to one is a fright.
 fn Field.startle(edit self, reach: Int) { _ = @flock.startle(Spot.from_meters(@fox.at()), reach) }

@@ -6,11 +6,18 @@ import shading { Rgb, Rgba, Vec2, exp, fract, noise, rgba, saturate, smoothstep,
 import ../rules/fog { Fog }
 import ../rules/spot { meadow_meters }
 import ./light { Light }
+import ./swirl { Swirl }
 
 const breeze: Vec2 = vec2(0.5, 0.14)
 
 // The fog over each pixel, whose alpha is how much it hides. `voices` is the rings' texture.
-pub fn render(edit frame: Frame, banks: Fog, voices: Texture, lighting: Light) -> Texture {
+pub fn render(
+  edit frame: Frame,
+  banks: Fog,
+  swirl: Swirl,
+  voices: Texture,
+  lighting: Light,
+) -> Texture {
   var thickness = Grid.filled(fog.columns, fog.rows, F32(0))
   thickness.cells = gpu.Buffer.of(banks.cells.map(cell => F32(cell) / F32(fog.usual)))
   frame.render_to_texture(voices.width, voices.height, transparent, (edit pass) => {
@@ -18,7 +25,8 @@ pub fn render(edit frame: Frame, banks: Fog, voices: Texture, lighting: Light) -
     pass.fill_with_alpha(:replace, pixel => {
       at = pixel.position_2d()
       depth = thickness.sample(at / meadow_meters, shading.mix)
-      paint(at, depth, pixel.sample(voices, pixel.uv), lighting)
+      (air, sunward_air) = (swirl.source_of(at), swirl.source_of(at + lighting.sunward * 1.1))
+      paint(air, sunward_air, depth, pixel.sample(voices, pixel.uv), lighting)
     })
   })
 }
@@ -34,10 +42,10 @@ pub fn hidden_at(at: Vec2, veil: Texture, lighting: Light) -> F32 {
   veil.sample(lighting.uv_of(at)).a
 }
 
-// `depth` is 1 for the usual thickness.
-fn paint(at: Vec2, depth: F32, voice: Rgba, lighting: Light) -> Rgba {
-  (heap, wisps) = billows(at, lighting.time)
-  (sunward_heap, _) = billows(at + lighting.sunward * 1.1, lighting.time)
+// A slope that falls away toward the sun is lit by it. `depth` is 1 for the usual thickness.
+fn paint(air: Vec2, sunward_air: Vec2, depth: F32, voice: Rgba, lighting: Light) -> Rgba {
+  (heap, wisps) = billows(air, lighting.time)
+  (sunward_heap, _) = billows(sunward_air, lighting.time)
   height = heap + (wisps - 0.5) * 0.22 + (depth - 1) * 0.3
   sunlit = smoothstep(0.35, 1.25, height + (heap - sunward_heap) * 1.9)
   sky = lighting.sky

@@ -11,12 +11,15 @@ import ./mist
 import ./pelt
 import ./quail
 import ./rings
+import ./swirl { Swirl }
 import ./threads { Thread }
 
 // `threads` were gathered at the tick `threads_tick`.
-pub type Scene { threads: gpu.Buffer<Thread>, threads_tick: Int = -1 }
+pub type Scene { swirl: Swirl, threads: gpu.Buffer<Thread>, threads_tick: Int = -1 }
 
-pub fn Scene.new() -> Scene { Scene { threads: gpu.Buffer.of(List<Thread>()) } }
+pub fn Scene.new() -> Scene {
+  Scene { swirl: Swirl(), threads: gpu.Buffer.of(List<Thread>()) }
+}
 
 pub fn Scene.draw(edit self, canvas: HTMLCanvasElement, world: World) {
   var frame = Frame.new(canvas)
@@ -26,8 +29,9 @@ pub fn Scene.draw(edit self, canvas: HTMLCanvasElement, world: World) {
     @threads = threads.gather(field.trails, lighting)
   }
 
+  @swirl.advance(field.gusts, field.time())
   voices = rings.render(edit frame, field.calls, lighting)
-  veil = mist.render(edit frame, field.fog, voices, lighting)
+  veil = mist.render(edit frame, field.fog, @swirl, voices, lighting)
 
   // The fog goes on before the creatures do. Each of those then looks up how much of it shows.
   frame.render_to_screen(black, (edit pass) => {
