@@ -3,6 +3,7 @@ import shading { Vec2, direction, exp, vec2 }
 import test_tabs { css, open_tab, wait }
 import ./rules/knot
 import ./rules/spot
+import ./scene/feathers
 import ./viewing { Viewing, is_brown, is_fog, is_fur, is_grass, likeness }
 
 with test_tabs
@@ -19,7 +20,7 @@ fn circle(center: Vec2, radius: F32) -> List<Vec2> {
 test "flushed birds fly above the fog" {
   set_time_limit(2m)
   var view = Viewing()
-  view.pass(1500ms)
+  view.pass(3s)
   flying =
     view.twin.field.figures.filter(bird => bird.before.lift > 0.7 and view.shows(bird.before.at))
   expect flying.size > 20
@@ -50,7 +51,9 @@ test "away from the calls there's only fog, and the birds in it are shadows" {
   view.pass(8s)
   hidden = view.twin.field.figures
     .map(bird => bird.before.at)
-    .filter(at => view.shows(at) and view.is_quiet(at))
+    .filter(
+      at => view.shows(at) and view.is_quiet(at) and (at - view.twin.field.fox.at()).length() > 5
+    )
   expect hidden.size > 10
   expect hidden.all(at => is_fog(view.color_at(at)) and is_fog(view.color_at(at + 1.2)))
   expect hidden.count(at => view.color_at(at).g < view.color_at(at + 0.7).g - 5)
@@ -109,4 +112,22 @@ test "the world carries on from where it was after the GPU is lost" {
   wait(3s)
   view.pass(250ms)
   expect view.twin.field.fox.facing.x < 0 and view.shows_fox()
+}
+
+test "a pounce on a family leaves feathers in the air" {
+  set_time_limit(2m)
+  var view = Viewing()
+  view.skip(7s)
+  prey =
+    view.twin.field.figures.map(figure => figure.before.at).first_where(at => view.shows(at, 9))
+  view.tap(prey else panic("There's no bird in view."))
+  fright = view.pass_until(seen => {
+    seen.twin.field.frights.first_where(fright => 2 < seen.twin.field.time() - fright.time < 2.6)
+  })
+
+  // A feather's quill end is cream, which is far redder than any fog.
+  quills = List
+    .filled_by(4, k => feathers.feather(fright, k, view.twin.field.time()))
+    .map(feather => view.color_at(feather.at - direction(feather.angle) * 0.08))
+  expect quills.count(color => color.r > color.b + 15 and color.g > 150) >= 3
 }

@@ -4,17 +4,19 @@ import ./viewing { Viewing }
 
 with test_tabs
 
+// By now the birds have landed, and none hides the fox.
+const until_landing = 8s
+
 test "holding leads the fox, and a quick click makes it pounce" {
   set_time_limit(2m)
   var view = Viewing()
+  view.skip(until_landing)
   view.hold(vec2(0.25, 0.25))
   view.pass(2s)
   expect view.twin.field.fox.at().x < 112 and view.shows_fox()
 
   view.let_go()
-  view.hold(vec2(0.5, 0.75))
-  view.let_go()
-  view.twin.obey(:tap(vec2(0.5, 0.75)))
+  view.tap(view.twin.field.fox.at() + vec2(0, 12))
   _ = view.pass_until(seen => if seen.twin.field.fox.lift() > 0 { true } else { none })
   expect view.shows_fox()
 }
@@ -22,7 +24,7 @@ test "holding leads the fox, and a quick click makes it pounce" {
 test "the arrow keys steer the fox until they're let go" {
   set_time_limit(2m)
   var view = Viewing()
-  view.pass(6s)  // By now the birds have landed, and none hides the fox.
+  view.skip(until_landing)
   view.tab.key_down("down")
   view.tab.key_down("left")
   view.twin.obey(:steer(vec2(-1, 1), false))
@@ -40,7 +42,7 @@ test "the wheel zooms" {
   var view = Viewing()
   view.tab.scroll_by(css("canvas"), 0.0, -300.0)
   view.twin.obey(:zoom(F32(gestures.wheel(PointerEvent { dy: -300.0 }, always_zooms: true).scale)))
-  view.pass(5s)
+  view.pass(until_landing)
   expect view.twin.camera.view().size.x < 50 and view.shows_fox()
 }
 
@@ -48,7 +50,7 @@ test "the wheel zooms" {
 // time.
 fn fog_after_drag(start: F32) -> List<shading.Rgb> {
   var view = Viewing()
-  view.skip(5s)
+  view.skip(until_landing)
   for k in 0..=5 {
     view.hold(vec2(shading.mix(start, 0.6, F32(k) / 5), 0.2), is_drag: k > 0)
     view.skip(100ms)

@@ -69,6 +69,14 @@ pub fn Viewing.let_go(edit self) {
   @twin.obey(:let_go)
 }
 
+// Clicks on the whole pixel that's nearest to a place in the meadow.
+pub fn Viewing.tap(edit self, place: Vec2) {
+  point = @pixel_of(place).map(shading.round) / window_size
+  @hold(point)
+  @let_go()
+  @twin.obey(:tap(point))
+}
+
 // Whether the page has drawn the fox's body where its twin is, wherever no bird flies over it.
 pub fn Viewing.shows_fox(self) -> Bool {
   flying = @twin.field.figures.filter(figure => figure.before.lift > 0)

@@ -29,9 +29,11 @@ pub type World {
   is_creeping: Bool = false,
 }
 
+// The viewer arrives when the families have settled to roost, a moment before they're flushed.
 pub fn World.new() -> World {
   var meadow = Field(1)
-  meadow.flush()
+  for _ in 0..4 * field.steps_per_second { meadow.step() }
+  meadow.flush_after(1.5)
   World { camera: Camera(meadow.fox.at()), field: meadow }
 }
 

@@ -42,6 +42,8 @@ test "the keys steer at a run or a creep, and the fox can pounce meanwhile" {
 
 test "dragging rolls the fog the same way, and only holding doesn't" {
   var dragged = World(), held = World()
+  behind = Spot.from_meters(held.camera.place_under(vec2(0.22, 0.15)))
+  ahead = Spot.from_meters(held.camera.place_under(vec2(0.68, 0.15)))
   for k in 0..=40 {
     dragged.obey(:hold(vec2(0.2 + F32(k) * 0.01, 0.15)))
     held.obey(:hold(vec2(0.6, 0.15)))
@@ -52,7 +54,6 @@ test "dragging rolls the fog the same way, and only holding doesn't" {
   expect held.field.gusts.all(gust => (gust.at - held.field.fox.at()).length() < 5)
   run(edit dragged, 1)
   run(edit held, 1)
-  (behind, ahead) = (Spot { x: 10_400, y: 6700 }, Spot { x: 13_100, y: 6700 })
   expect dragged.field.fog.sight_from(behind) > held.field.fog.sight_from(behind) + 50
   expect dragged.field.fog.sight_from(ahead) < held.field.fog.sight_from(ahead) - 50
 }

@@ -1,6 +1,6 @@
 // Everything that happens in the meadow, with nothing about how it looks.
 import math { tau }
-import shading { direction }
+import shading { Vec2, direction }
 import ../rules/bird
 import ../rules/fog { Fog }
 import ../rules/spot { Spot, meadow_meters }
@@ -22,8 +22,14 @@ const tread_reach = 150
 const pounce_reach = 400
 
 const obedience_seconds: F32 = 12
+const calm_seconds: F32 = 20
+pub const fright_seconds: F32 = 6
 
-// `wild_at` is when the fox goes back to hunting by itself.
+// Where and when a bird flew up from under the fox.
+pub data Fright { at: Vec2, time: F32 }
+
+// `wild_at` is when the fox goes back to hunting by itself, and `flush_at` is when the whole field
+// will next go up.
 pub type Field {
   pub readonly flock: Flock,
   pub readonly fog: Fog,
@@ -31,10 +37,12 @@ pub type Field {
   pub readonly trails: List<Trail>,
   pub readonly calls: List<Call> = [],
   pub readonly gusts: List<Gust> = [],
+  pub readonly frights: List<Fright> = [],
   pub readonly fox: Fox = Fox(meadow_meters / 2),
   pub readonly steps: Size = 0,
   instinct: Instinct = Instinct(),
   wild_at: F32 = 0,
+  flush_at: F32? = none,
 }
 
 pub fn Field.new(seed: Int) -> Field {
@@ -64,6 +72,7 @@ pub fn Field.step(edit self) {
 }
 
 fn Field.run_tick(edit self) {
+  if @flush_at is some(due) and @time() >= due { @raise_alarm() }
   if @fox.lift() == 0 { @startle(tread_reach) }
   if @tick() % 3 == 0 and @fox.speed > 0.5 {
     @blow(Gust { at: @fox.at(), velocity: @fox.facing * (@fox.speed * 0.5), radius: 2.2 })
@@ -74,12 +83,21 @@ fn Field.run_tick(edit self) {
   for edit figure in @figures { figure.catch_up(@flock.families[figure.family]) }
   for id, covey in @flock.families { @trails[id].catch_up(covey) }
   calls.listen(edit @calls, @flock, @time())
-  if @is_fox_wild() and @instinct.plan(@fox, @calls, @time()) is some(plan) { @fox.plan = plan }
+  if @is_fox_wild() { @hunt() }
 }
 
-// The fog bursts outward from where the fox comes down.
 fn Field.land_pounce(edit self) {
   @startle(pounce_reach)
+  @burst_fog()
+}
+
+fn Field.raise_alarm(edit self) {
+  @flush_at = none
+  @flock.raise_alarm(@fox.at())
+  @burst_fog()
+}
+
+fn Field.burst_fog(edit self) {
   for k in 0..5 {
     outward = @fox.facing.rotate(direction(F32(k) * tau / 5))
     @blow(Gust { at: @fox.at() + outward * 2.5, velocity: outward * 7, radius: 2.2 })
@@ -88,8 +106,22 @@ fn Field.land_pounce(edit self) {
 
 pub fn Field.blow(edit self, gust: Gust) { wind.blow(edit @gusts, gust) }
 
-// A quail is always quicker than the fox, so the worst that happens to one is a fright.
-fn Field.startle(edit self, reach: Int) { _ = @flock.startle(Spot.from_meters(@fox.at()), reach) }
+// A quail is always quicker than the fox, so the worst that it loses is a few feathers.
+fn Field.startle(edit self, reach: Int) {
+  time = @time()
+  @frights.retain(fright => time - fright.time < fright_seconds)
+  for at in @flock.startle(Spot.from_meters(@fox.at()), reach) {
+    @frights.push(Fright { at, time })
+  }
+}
+
+// Once nearly every family is home, a wild fox lets them rest a little, and then starts it all
+// again.
+fn Field.hunt(edit self) {
+  if @instinct.plan(@fox, @calls, @time()) is some(plan) { @fox.plan = plan }
+  is_calm = not @flock.is_panicking() and @flock.together_count() >= flock.family_count * 95 / 100
+  if is_calm and @flush_at is none { @flush_at = @time() + calm_seconds }
+}
 
 // Has the fox do as the viewer says, and hold off hunting for a while.
 pub fn Field.command(edit self, plan: Plan) {
@@ -97,4 +129,6 @@ pub fn Field.command(edit self, plan: Plan) {
   @wild_at = @time() + obedience_seconds
 }
 
-pub fn Field.flush(edit self) { @flock.raise_alarm(@fox.at()) }
+pub fn Field.flush(edit self) { @flush_after(0) }
+
+pub fn Field.flush_after(edit self, seconds: F32) { @flush_at = @time() + seconds }

@@ -12,7 +12,7 @@ test "a flushed field fills with calls and answers, and each one dies away" {
 
   meadow.flush()
   run(edit meadow, 25)
-  expect meadow.calls.size > 3 * murmurs and meadow.calls.any(call => call.is_answer)
+  expect meadow.calls.size > 2 * murmurs and meadow.calls.any(call => call.is_answer)
   expect meadow.calls.all(call => 25.5 <= call.time <= 30.01)
 }
 
@@ -26,8 +26,8 @@ test "a figure rises and comes down with its bird, and faces the way that it fli
 
   run(edit meadow, 8)
   for figure in meadow.figures {
-    expect figure.after.lift == 0
-    expect figure.after.at == meadow.flock.families[figure.family].birds[figure.rank].at.meters()
+    member = meadow.flock.families[figure.family].birds[figure.rank]
+    expect figure.after.at == member.at.meters() and (figure.after.lift > 0) == member.is_flying()
   }
 }
 
@@ -52,4 +52,27 @@ test "a fox that's left alone goes hunting" {
   expect meadow.fox.at() == meadow_meters / 2 and not meadow.is_fox_wild()
   run(edit meadow, 9)
   expect (meadow.fox.at() - meadow_meters / 2).length() > 2 and meadow.is_fox_wild()
+}
+
+test "left alone, the field goes round from panic to calm and back" {
+  set_time_limit(2m)
+  var meadow = Field(1), counts = List<Int>()
+  meadow.flush()
+  for _ in 0..16 {
+    run(edit meadow, 10)
+    counts.push(meadow.flock.together_count())
+  }
+
+  calm = counts.find_where(count => count > 225) else panic("The field never calms.")
+  expect counts[0] < 5 and counts[calm + 1] > 225 and counts[calm..].any(count => count < 5)
+}
+
+test "a calm field isn't flushed while the viewer has the fox" {
+  var meadow = Field(1)
+  for _ in 0..3 {
+    meadow.command(:stand)
+    run(edit meadow, 10)
+  }
+
+  expect meadow.flock.together_count() == 240
 }

@@ -58,8 +58,11 @@ fn has_been_asked(bird: Bird, now: Int) -> Bool {
 fn urge(bird: Bird, home: Home?, is_asked: Bool, now: Int) -> Chance {
   if now - bird.called_at < 5 * second or search.is_shaken(bird, now) { return 0 }
   if home is some(known) {
-    return if now - known.since < second and bird.rank < 2 { 3000 } else { 7 }
+    return if now - known.since < second and bird.rank < 2 { 3000 } else { 12 }
   }
+
+  // The eldest is quick to speak up after a flush.
+  if bird.rank == 0 and bird.called_at < bird.landed_at { return 250 }
 
   match bird.clues.find_where(clue => clue.is_in_sight(now)) {
     some(0) if bird.rank == 0 => if is_asked { 400 } else { 70 }

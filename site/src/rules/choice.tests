@@ -10,6 +10,7 @@ fn pair_member(rank: Size, other: Clue, now: Int, fox: Spot? = none) -> Bird {
     at: here,
     clues: if rank == 0 { [own, other] } else { [other, own] },
     fox: fox.map(at => Clue { at, when: now, sense: :seen }),
+    called_at: 30,
     landed_at: 20,
   }
 }

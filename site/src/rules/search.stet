@@ -30,7 +30,7 @@ pub fn goal(bird: Bird, now: Int) -> Vec2? {
 
 // A bird that has just landed lies low for a while, and some lie low for longer than others.
 pub fn is_shaken(bird: Bird, now: Int) -> Bool {
-  now - bird.landed_at < second + luck.roll(bird.quirk, bird.landed_at) % (9 * second)
+  now - bird.landed_at < second + luck.roll(bird.quirk, bird.landed_at) % (7 * second)
 }
 
 fn elders(bird: Bird) -> [Clue] { bird.clues[..bird.rank] }

@@ -4,6 +4,7 @@ import gpu
 import graphics { Frame }
 import shading { black }
 import ../world { World }
+import ./feathers
 import ./knots
 import ./light { Light }
 import ./meadow
@@ -42,6 +43,7 @@ pub fn Scene.draw(edit self, canvas: HTMLCanvasElement, world: World) {
     knots.draw(edit pass, field.trails, veil, lighting)
     quail.draw(edit pass, field, :ground, veil, lighting)
     pelt.draw(edit pass, field.fox, veil, lighting)
+    feathers.draw(edit pass, field.frights, lighting)
     quail.draw(edit pass, field, :air, veil, lighting)
   })
 }
