@@ -4,11 +4,13 @@ import gpu
 import graphics
 import ./controls
 import ./field/field { step_seconds }
+import ./hud { Hud }
 import ./scene/scene { Scene }
-import ./world { World }
+import ./world { Status, World }
 
 var screen: HTMLCanvasElement? = none
 var has_gpu: Bool? = none
+var status: Status? = none
 
 // A browser may take its GPU away, as after a long sleep, and then have none for a while.
 task find_gpu {
@@ -54,11 +56,20 @@ fn animate(edit place: World, canvas: HTMLCanvasElement, started: F64) {
     }
 
     picture.draw(canvas, place)
+    latest = place.status()
+    if @status != latest { @status = latest }
   }
 }
 
 view Page() {
-  <main on.keydown={controls.steer(event, true)} on.keyup={controls.steer(event, false)}>
+  <main
+    class="dark"
+    on.keydown={
+      controls.steer(event, true)
+      hud.press(event)
+    }
+    on.keyup={controls.steer(event, false)}
+  >
     <canvas
       role="img"
       aria-label="A foggy meadow, where scattered quail call to each other and a fox prowls"
@@ -71,6 +82,10 @@ view Page() {
       on.pointercancel={controls.cancel(event)}
       on.wheel={controls.turn_wheel(event)}
     ></canvas>
-    if @has_gpu == false { <p>"This page needs WebGPU."</p> }
+    if @has_gpu == false {
+      <p class="notice">"This page needs WebGPU."</p>
+    } else if @status is some(status) {
+      <Hud status={status}/>
+    }
   </main>
 }

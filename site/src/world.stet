@@ -37,6 +37,13 @@ pub fn World.new() -> World {
   World { camera: Camera(meadow.fox.at()), field: meadow }
 }
 
+// What the page says in words.
+pub data Status { together: Size, is_fox_wild: Bool }
+
+pub fn World.status(self) -> Status {
+  Status { together: @field.flock.together_count(), is_fox_wild: @field.is_fox_wild() }
+}
+
 // `aspect` is the window's width over its height.
 pub fn World.resize(edit self, aspect: F32) { @camera.aspect = aspect }
 

@@ -1,0 +1,95 @@
+// The words and buttons that lie over the picture.
+import icons { Icon }
+import widgets/dialog
+import widgets/shortcuts { Command }
+import widgets/tooltips
+import ./controls
+import ./field/flock { family_count }
+import ./world { Status }
+
+type Action = pounce | flush | zoom_in | zoom_out | help
+
+const commands: List<Command<Action>> = [
+  Command { id: :pounce, label: "Pounce", keys: "space" },
+  Command { id: :flush, label: "Flush the field", keys: "f" },
+  Command { id: :zoom_in, label: "Zoom in", keys: "plus" },
+  Command { id: :zoom_out, label: "Zoom out", keys: "-" },
+  Command { id: :help, label: "Help", keys: "?" },
+]
+
+var listener = shortcuts.Listener()
+var shows_help = false
+
+fn perform(action: Action) {
+  match action {
+    :pounce => controls.send(:pounce)
+    :flush => controls.send(:flush)
+    :zoom_in => controls.send(:zoom(1.5))
+    :zoom_out => controls.send(:zoom(1 / 1.5))
+    :help => {
+      controls.release_keys()
+      @shows_help = true
+    }
+  }
+}
+
+pub fn press(key: KeyEvent) {
+  if @listener.press(key, commands) is some(action) { perform(action) }
+}
+
+pub view Hud(status: Status) {
+  <div class="overlay">
+    <header class="tally glass">
+      <h1>"Calling Through the Fog"</h1>
+      <p>"{status.together} of {family_count} families together"</p>
+      <progress
+        aria-label="Families together"
+        max={family_count}
+        value={status.together}
+      ></progress>
+    </header>
+    <footer class="foot">
+      if status.is_fox_wild {
+        <p class="hint glass">"Drag to lead the fox and roll the fog. Tap to pounce."</p>
+      }
+      <Tools/>
+    </footer>
+  </div>
+  <tooltips.Tooltips/>
+  if @shows_help { <Help/> }
+}
+
+// Space presses a button that has the focus, so it mustn't make the fox pounce too.
+view Tools() {
+  <div class="tools glass" on.keydown={if event.key == " " { event.stop_propagation() }}>
+    <button class="ghost" on.click={perform(:flush)}>
+      <Icon name={icons.bird}/>"Flush the field"
+    </button>
+    <IconButton label="Zoom out" action={:zoom_out}><Icon name={icons.zoom_out}/></IconButton>
+    <IconButton label="Zoom in" action={:zoom_in}><Icon name={icons.zoom_in}/></IconButton>
+    <IconButton label="Help" action={:help}><Icon name={icons.info}/></IconButton>
+  </div>
+}
+
+view IconButton(label: Str, action: Action, children: view()) {
+  <button class="ghost icon" aria-label={label} data-tip={label} on.click={perform(action)}>
+    children()
+  </button>
+}
+
+view Help() {
+  <dialog.Dialog aria-label="Help" on.close={@shows_help = false}>
+    <h2>"Calling Through the Fog"</h2>
+    <p>
+      "Each ring is a lost quail calling to its family, and each family has its own color. A bird "
+      "only knows where it last saw or heard the others. When all of them meet, they tread a knot."
+    </p>
+    <p>
+      "You are the fox. Hold the pointer down to lead it, or steer with the arrow keys. Birds hear a "
+      "running fox and fall silent, so creep up on them by holding close to it, or with Shift. Drag "
+      "to roll the fog: the thicker it lies on a bird, the less that bird can see."
+    </p>
+    <shortcuts.Sheet commands={commands}/>
+    <button class="primary" on.click={@shows_help = false}>"Back to the meadow"</button>
+  </dialog.Dialog>
+}
