@@ -40,6 +40,25 @@ canvas {
 .tally p { margin: 0.1rem 0 0.4rem; font-size: 0.85rem; font-variant-numeric: tabular-nums; }
 .tally progress { display: block; width: 100%; height: 3px; }
 
+.diary {
+  grid-area: side;
+  width: 17.5rem;
+  padding: 0.6rem 0.9rem 0.75rem;
+  border-top: 3px solid;
+  font-size: 0.85rem;
+  font-variant-numeric: tabular-nums;
+}
+
+.diary header, .diary li, .diary .nerve { display: flex; justify-content: space-between; gap: 0.5rem; }
+.diary h2 { margin: 0; font-size: 1.25rem; font-weight: 400; font-style: italic; }
+.diary p { margin: 0; color: inherit; font-size: inherit; }
+.diary button { margin-right: -0.5rem; color: inherit; pointer-events: auto; }
+.diary ul { margin: 0.5rem 0; padding: 0.5rem 0; border-block: 1px solid rgb(255 255 255 / 0.15); list-style: none; }
+.diary li { margin: 0; }
+.diary b { font-weight: 500; }
+.diary span { color: #c3cbe0; }
+.diary .present span { color: #a9eab4; }
+
 .foot { grid-area: foot; justify-self: center; display: grid; justify-items: center; gap: 0.5rem; }
 .hint { margin: 0; padding: 0.35rem 0.8rem; font-size: 0.85rem; text-align: center; }
 .tools { display: flex; gap: 0.15rem; padding: 0.3rem; pointer-events: auto; }
@@ -49,5 +68,10 @@ canvas {
 
 @media (max-width: 36rem) {
   .overlay { padding: 0.5rem; }
-  .tally h1 { font-size: 1.05rem; }
+  .tally h1, .diary h2 { font-size: 1.05rem; }
+  .tools { flex-wrap: wrap; justify-content: center; max-width: 18.5rem; }
+
+  /* There's only room for one card. */
+  .overlay:has(.diary) .tally { display: none; }
+  .diary { font-size: 0.75rem; width: 15rem; }
 }

@@ -4,14 +4,18 @@ import widgets/dialog
 import widgets/shortcuts { Command }
 import widgets/tooltips
 import ./controls
+import ./diary { Diary }
 import ./field/flock { family_count }
+import ./scene/light
 import ./world { Status }
 
-type Action = pounce | flush | zoom_in | zoom_out | help
+type Action = pounce | flush | follow_quail | follow_fox | zoom_in | zoom_out | help
 
 const commands: List<Command<Action>> = [
   Command { id: :pounce, label: "Pounce", keys: "space" },
   Command { id: :flush, label: "Flush the field", keys: "f" },
+  Command { id: :follow_quail, label: "Follow a quail", keys: "q" },
+  Command { id: :follow_fox, label: "Back to the fox", keys: "escape" },
   Command { id: :zoom_in, label: "Zoom in", keys: "plus" },
   Command { id: :zoom_out, label: "Zoom out", keys: "-" },
   Command { id: :help, label: "Help", keys: "?" },
@@ -24,6 +28,8 @@ fn perform(action: Action) {
   match action {
     :pounce => controls.send(:pounce)
     :flush => controls.send(:flush)
+    :follow_quail => controls.send(:follow_quail)
+    :follow_fox => controls.send(:follow_fox)
     :zoom_in => controls.send(:zoom(1.5))
     :zoom_out => controls.send(:zoom(1 / 1.5))
     :help => {
@@ -48,6 +54,7 @@ pub view Hud(status: Status) {
         value={status.together}
       ></progress>
     </header>
+    if status.diary is some(page) { <DiaryCard page={page}/> }
     <footer class="foot">
       if status.is_fox_wild {
         <p class="hint glass">"Drag to lead the fox and roll the fog. Tap to pounce."</p>
@@ -59,11 +66,33 @@ pub view Hud(status: Status) {
   if @shows_help { <Help/> }
 }
 
+view DiaryCard(page: Diary) {
+  <aside
+    class="diary glass"
+    aria-label="What this quail knows"
+    style.border-color="oklch(0.76 0.17 {light.family_hue(page.family)})"
+  >
+    <header>
+      <hgroup><h2>{page.name}</h2><p>"{page.doing} · {page.count}"</p></hgroup>
+      <IconButton label="Back to the fox" action={:follow_fox}><Icon name={icons.x}/></IconButton>
+    </header>
+    <ul>
+      for entry in page.relatives {
+        <li class.present={entry.is_present}><b>{entry.name}</b>" "<span>{entry.news}</span></li>
+      }
+    </ul>
+    <p class="nerve"><b>{page.fox}</b>" "<span>"nerve to call {page.nerve}%"</span></p>
+  </aside>
+}
+
 // Space presses a button that has the focus, so it mustn't make the fox pounce too.
 view Tools() {
   <div class="tools glass" on.keydown={if event.key == " " { event.stop_propagation() }}>
     <button class="ghost" on.click={perform(:flush)}>
       <Icon name={icons.bird}/>"Flush the field"
+    </button>
+    <button class="ghost" on.click={perform(:follow_quail)}>
+      <Icon name={icons.footprints}/>"Follow a quail"
     </button>
     <IconButton label="Zoom out" action={:zoom_out}><Icon name={icons.zoom_out}/></IconButton>
     <IconButton label="Zoom in" action={:zoom_in}><Icon name={icons.zoom_in}/></IconButton>

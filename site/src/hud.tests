@@ -1,6 +1,6 @@
 import shading { vec2 }
 import test_tabs { css, role }
-import ./viewing { Viewing }
+import ./viewing { Viewing, is_brown, window_size }
 
 with test_tabs
 
@@ -52,4 +52,39 @@ test "the help opens from the keyboard, and everything fits a phone" {
   expect view.tab.has_text(role(:dialog), "You are the fox.")
   view.tab.click("Back to the meadow")
   expect not view.tab.is_visible(role(:dialog))
+}
+
+test "following a quail shows it, what it knows, and where it believes its family to be" {
+  set_time_limit(2m)
+  var view = Viewing()
+  view.skip(14s)
+  expect view.tab.count(css(".diary")) == 0
+  view.tab.click("Follow a quail")
+  view.twin.obey(:follow_quail)
+  view.skip(3s)
+
+  guess = view.pass_until(seen => {
+    figure = try seen.twin.followed_figure()
+    clues = seen.twin.field.flock.families[figure.family].birds[figure.rank].clues
+    clues.first_where(
+      clue => clue.sense == :heard
+        and seen.twin.field.tick() - clue.when < 20
+        and seen.shows(clue.at.meters())
+    )
+  })
+
+  figure = view.twin.followed_figure() else panic("It's being followed.")
+  expect (view.pixel_of(figure.before.at) - window_size / 2).length() < 30
+  expect is_brown(view.color_at(figure.before.at))
+  expect view.stands_out(guess.at.meters(), guess.at.meters() + vec2(0, 0.65), figure.family)
+
+  page = view.twin.status().diary else panic("It has a diary.")
+  expect view.tab.texts(css(".diary hgroup")) == ["{page.name} {page.doing} · {page.count}"]
+  expect view.tab.texts(css(".diary li"))
+    == page.relatives.map(entry => "{entry.name} {entry.news}")
+  expect view.tab.texts(css(".nerve")) == ["{page.fox} nerve to call {page.nerve}%"]
+
+  view.tab.click("Back to the fox")
+  view.skip(250ms)
+  expect view.tab.count(css(".diary")) == 0
 }

@@ -1,9 +1,11 @@
 // The field, and the viewer's place in it. This needs no GPU, and the same input always gives the
 // same world.
-import shading { Vec2 }
+import shading { Vec2, vec2 }
 import ./camera { Camera }
+import ./diary { Diary }
 import ./field/field { Field, step_seconds }
 import ./field/fox { creep, sprint }
+import ./field/poses { Figure }
 import ./field/wind { Gust }
 
 const steps_per_sweep = 5
@@ -17,12 +19,16 @@ pub type Input =
   | pounce
   | zoom(factor: F32)
   | flush
+  | follow_quail
+  | follow_fox
 
-// `hand` is the point that's held down, and `swept_from` is where it was when it last pushed the
-// fog. `heading` is where the keys steer.
+// `followed` is the index of the figure that the camera follows, if it isn't the fox. `hand` is the
+// point that's held down, and `swept_from` is where it was when it last pushed the fog. `heading`
+// is where the keys steer.
 pub type World {
   pub readonly field: Field,
   pub readonly camera: Camera,
+  followed: Size? = none,
   hand: Vec2? = none,
   swept_from: Vec2? = none,
   heading: Vec2 = Vec2.zero(),
@@ -38,10 +44,33 @@ pub fn World.new() -> World {
 }
 
 // What the page says in words.
-pub data Status { together: Size, is_fox_wild: Bool }
+pub data Status { together: Size, is_fox_wild: Bool, diary: Diary? }
 
 pub fn World.status(self) -> Status {
-  Status { together: @field.flock.together_count(), is_fox_wild: @field.is_fox_wild() }
+  diary = @followed_figure()
+    .map(bird => Diary(bird.family, @field.flock.families[bird.family], bird.rank))
+  Status { together: @field.flock.together_count(), is_fox_wild: @field.is_fox_wild(), diary }
+}
+
+pub fn World.followed_figure(self) -> Figure? { @field.figures[try @followed] }
+
+// The viewer sees the bird that's followed, and those of its family that it can see.
+pub fn World.reveals(self, figure: Figure) -> Bool {
+  watcher = @followed_figure() else return false
+  covey = @field.flock.families[watcher.family]
+  figure.family == watcher.family
+    and (figure.rank == watcher.rank
+      or covey.birds[watcher.rank].clues[figure.rank].is_in_sight(covey.now))
+}
+
+// The nearest bird of some other family, and one that's lost if there is any.
+fn World.next_quail(self) -> Size? {
+  (last, center) = (@followed_figure()?.family, @camera.place_under(vec2(0.5, 0.5)))
+  List.filled_by(@field.figures.size, index => Size(index)).min_by(index => {
+    figure = @field.figures[index]
+    is_home = @field.flock.families[figure.family].home is not none
+    (figure.family == last, is_home, (figure.after.at - center).length().to_int_clamped())
+  })
 }
 
 // `aspect` is the window's width over its height.
@@ -56,6 +85,8 @@ pub fn World.obey(edit self, input: Input) {
     :pounce => @field.command(:spring(@field.fox.at() + @field.fox.facing * 6, sprint))
     :zoom(factor) => @camera.zoom(factor)
     :flush => @field.flush()
+    :follow_quail => @followed = @next_quail()
+    :follow_fox => @followed = none
   }
 }
 
@@ -64,7 +95,7 @@ pub fn World.step(edit self) {
   if not @field.fox.is_about_to_leap() { @lead_fox() }
   if @field.steps % steps_per_sweep == 0 { @sweep_fog() }
   @field.step()
-  @camera.follow(@field.fox.at(), step_seconds)
+  @camera.follow(@followed_figure()?.after.at else @field.fox.at(), step_seconds)
 }
 
 // Only the hand's own movement pushes the fog, and not the camera's. The hand is the same size in

@@ -1,4 +1,3 @@
-import shading { vec2 }
 import ./rules/spot { Spot }
 
 fn run(edit world: World, seconds: F32) {
@@ -56,4 +55,22 @@ test "dragging rolls the fog the same way, and only holding doesn't" {
   run(edit held, 1)
   expect dragged.field.fog.sight_from(behind) > held.field.fog.sight_from(behind) + 50
   expect dragged.field.fog.sight_from(ahead) < held.field.fog.sight_from(ahead) - 50
+}
+
+test "each request to follow a quail picks a lost bird nearby, from another family" {
+  var world = World()
+  run(edit world, 50)
+  var last: Size? = none
+  for _ in 0..5 {
+    world.obey(:follow_quail)
+    figure = world.followed_figure() else panic("No bird is followed.")
+    expect figure.family != last and world.field.flock.families[figure.family].home is none
+    expect (figure.after.at - world.field.fox.at()).length() < 30
+    revealed = world.field.figures.filter(other => world.reveals(other))
+    expect revealed.has(figure)
+      and revealed.all(
+        other => other.family == figure.family and (other.after.at - figure.after.at).length() <= 7
+      )
+    last = figure.family
+  }
 }

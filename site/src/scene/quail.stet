@@ -5,41 +5,44 @@ import shading {
   Quad, Rgb, Rgba, Vec2, black, floor, fract, rgb, saturate, sin, smoothstep, sqrt, transparent,
   vec2,
 }
-import ../field/field { Field }
 import ../field/poses { Pose }
+import ../world { World }
 import ./ink { cover, oval, over, taper }
 import ./light { Light }
 import ./mist
 
-// `gait` goes from 0 when it's still to 1 when it walks. `phase` keeps birds out of step.
-data Quail { pose: Pose, color: Rgb, size: F32, gait: F32, phase: F32 }
+// `gait` goes from 0 when it's still to 1 when it walks. `phase` keeps birds out of step. The fog
+// doesn't hide a bird that `is_revealed`.
+data Quail { pose: Pose, color: Rgb, size: F32, gait: F32, phase: F32, is_revealed: Bool }
 
 // Birds on the ground and birds in the air are drawn apart, so that the fox can go between them.
 pub type Level = ground | air
 
-pub fn draw(edit pass: RenderPass, world: Field, level: Level, veil: Texture, lighting: Light) {
+pub fn draw(edit pass: RenderPass, world: World, level: Level, veil: Texture, lighting: Light) {
   pass.draw_quads(
     gpu.Buffer.of(in_view(world, level, lighting)),
     :premultiplied,
     quail => Quad.square(quail.pose.at, quail.size * (1.05 + quail.pose.lift * 2.4)),
     (pixel, quail) => {
       at = pixel.position_2d()
-      buried = mist.hidden_at(at, veil, lighting) * smoothstep(0.7, 0, quail.pose.lift)
+      depth = if quail.is_revealed { 0 } else { smoothstep(0.7, 0, quail.pose.lift) }
+      buried = mist.hidden_at(at, veil, lighting) * depth
       quail.fogged(quail.paint(at - quail.pose.at, buried, lighting), buried, lighting)
     },
   )
 }
 
-fn in_view(world: Field, level: Level, lighting: Light) -> List<Quail> {
-  world.figures.filter_map(figure => {
+fn in_view(world: World, level: Level, lighting: Light) -> List<Quail> {
+  world.field.figures.filter_map(figure => {
     is_flying = figure.before.lift + figure.after.lift > 0
     if is_flying == (level == :air) and lighting.shows(figure.after.at, 5) {
       Quail {
-        pose: figure.before.mix(figure.after, world.tick_progress()),
+        pose: figure.before.mix(figure.after, world.field.tick_progress()),
         color: light.family_color(figure.family),
         size: 1.12 - F32(figure.rank) * 0.04,
         gait: saturate((figure.after.at - figure.before.at).length() * 10),
         phase: F32(figure.family * 8 + figure.rank),
+        is_revealed: world.reveals(figure),
       }
     } else {
       none

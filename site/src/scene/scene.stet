@@ -4,6 +4,7 @@ import gpu
 import graphics { Frame }
 import shading { black }
 import ../world { World }
+import ./beliefs
 import ./feathers
 import ./knots
 import ./light { Light }
@@ -41,9 +42,10 @@ pub fn Scene.draw(edit self, canvas: HTMLCanvasElement, world: World) {
     pass.fill_with_alpha(:premultiplied, pixel => mist.with_grain(pixel, veil))
     threads.draw(edit pass, @threads, veil, lighting)
     knots.draw(edit pass, field.trails, veil, lighting)
-    quail.draw(edit pass, field, :ground, veil, lighting)
+    quail.draw(edit pass, world, :ground, veil, lighting)
+    if world.followed_figure() is some(bird) { beliefs.draw(edit pass, field, bird, lighting) }
     pelt.draw(edit pass, field.fox, veil, lighting)
     feathers.draw(edit pass, field.frights, lighting)
-    quail.draw(edit pass, field, :air, veil, lighting)
+    quail.draw(edit pass, world, :air, veil, lighting)
   })
 }
