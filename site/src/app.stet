@@ -6,6 +6,8 @@ import ./controls
 import ./field/field { step_seconds }
 import ./hud { Hud }
 import ./scene/scene { Scene }
+import ./sound
+import ./whistles
 import ./world { Status, World }
 
 var screen: HTMLCanvasElement? = none
@@ -47,18 +49,26 @@ fn animate(edit place: World, canvas: HTMLCanvasElement, started: F64) {
     place.resize(F32(max(canvas.width, 1)) / F32(max(canvas.height, 1)))
     for input in controls.collect() { place.obey(input) }
 
-    // Steps are all the same length. A hidden tab gets no frames, so the gap is limited.
+    // A hidden tab gets no frames, so the gap is limited.
     unspent = min(unspent + F32(now - last_frame) / 1000, 15.5 * step_seconds)
     last_frame = now
-    while unspent >= step_seconds {
-      place.step()
-      unspent -= step_seconds
-    }
-
+    spend(edit place, edit unspent)
     picture.draw(canvas, place)
     latest = place.status()
     if @status != latest { @status = latest }
   }
+}
+
+// Takes as many whole steps as there's time for, and plays the calls that are made meanwhile.
+fn spend(edit place: World, edit seconds: F32) {
+  before = place.field.time()
+  while seconds >= step_seconds {
+    place.step()
+    seconds -= step_seconds
+  }
+
+  if not sound.is_on { return }
+  for whistle in whistles.heard(place.field.calls, before, place.camera.view()) { sound.play(whistle) }
 }
 
 view Page() {

@@ -7,9 +7,10 @@ import ./controls
 import ./diary { Diary }
 import ./field/flock { family_count }
 import ./scene/light
+import ./sound
 import ./world { Status }
 
-type Action = pounce | flush | follow_quail | follow_fox | zoom_in | zoom_out | help
+type Action = pounce | flush | follow_quail | follow_fox | zoom_in | zoom_out | sound | help
 
 const commands: List<Command<Action>> = [
   Command { id: :pounce, label: "Pounce", keys: "space" },
@@ -18,6 +19,7 @@ const commands: List<Command<Action>> = [
   Command { id: :follow_fox, label: "Back to the fox", keys: "escape" },
   Command { id: :zoom_in, label: "Zoom in", keys: "plus" },
   Command { id: :zoom_out, label: "Zoom out", keys: "-" },
+  Command { id: :sound, label: "Sound on or off", keys: "m" },
   Command { id: :help, label: "Help", keys: "?" },
 ]
 
@@ -32,6 +34,7 @@ fn perform(action: Action) {
     :follow_fox => controls.send(:follow_fox)
     :zoom_in => controls.send(:zoom(1.5))
     :zoom_out => controls.send(:zoom(1 / 1.5))
+    :sound => sound.toggle()
     :help => {
       controls.release_keys()
       @shows_help = true
@@ -96,6 +99,12 @@ view Tools() {
     </button>
     <IconButton label="Zoom out" action={:zoom_out}><Icon name={icons.zoom_out}/></IconButton>
     <IconButton label="Zoom in" action={:zoom_in}><Icon name={icons.zoom_in}/></IconButton>
+    <IconButton
+      label={if sound.is_on { "Turn sound off" } else { "Turn sound on" }}
+      action={:sound}
+    >
+      <Icon name={if sound.is_on { icons.volume_2 } else { icons.volume_x }}/>
+    </IconButton>
     <IconButton label="Help" action={:help}><Icon name={icons.info}/></IconButton>
   </div>
 }

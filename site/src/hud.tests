@@ -1,6 +1,7 @@
 import shading { vec2 }
 import test_tabs { css, role }
 import ./viewing { Viewing, is_brown, window_size }
+import ./whistles
 
 with test_tabs
 
@@ -87,4 +88,16 @@ test "following a quail shows it, what it knows, and where it believes its famil
   view.tab.click("Back to the fox")
   view.skip(250ms)
   expect view.tab.count(css(".diary")) == 0
+}
+
+test "sound begins off, and plays the calls without a fault once it's on" {
+  set_time_limit(2m)
+  var view = Viewing()
+  view.skip(10s)
+  view.tab.click("Turn sound on")
+  view.skip(5s)
+  expect not whistles.heard(view.twin.field.calls, 0, view.twin.camera.view()).is_empty()
+  expect view.tab.is_visible("Turn sound off")
+  view.tab.press("m")
+  expect view.tab.is_visible("Turn sound on")
 }
