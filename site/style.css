@@ -38,7 +38,8 @@ canvas {
 .tally { grid-area: tally; padding: 0.6rem 0.9rem 0.75rem; }
 .tally h1 { margin: 0; font-size: 1.25rem; font-weight: 400; font-style: italic; }
 .tally p { margin: 0.1rem 0 0.4rem; font-size: 0.85rem; font-variant-numeric: tabular-nums; }
-.tally progress { display: block; width: 100%; height: 3px; }
+.tally progress { display: block; width: 100%; height: 3px; background: rgb(255 255 255 / 0.2); }
+.tally ::-webkit-progress-bar { background: none; }
 
 .diary {
   grid-area: side;

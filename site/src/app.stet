@@ -32,6 +32,7 @@ task play {
   run while @screen is some(canvas)
 
   var place = World()
+  if canvas.client_width < 600 { place.obey(:zoom(1.35)) }  // Birds would be specks on a phone.
   loop {
     started = await Window.next_frame()
     if @has_gpu == true { await animate(edit place, canvas, started) }
@@ -68,7 +69,9 @@ fn spend(edit place: World, edit seconds: F32) {
   }
 
   if not sound.is_on { return }
-  for whistle in whistles.heard(place.field.calls, before, place.camera.view()) { sound.play(whistle) }
+  for whistle in whistles.heard(place.field.calls, before, place.camera.view()) {
+    sound.play(whistle)
+  }
 }
 
 view Page() {

@@ -2,8 +2,7 @@
 import shading { Camera2d, Vec2, clamp, exp, sqrt, vec2 }
 import ./rules/spot { meadow_meters }
 
-// `span` is the side of a square with the same area as the view, in meters. So a phone that's held
-// upright shows as many birds as a wide screen does.
+// `span` is the side of a square with the same area as the view, in meters.
 pub type Camera { center: Vec2, span: F32 = 50, wanted_span: F32 = 50, pub aspect: F32 = 1.6 }
 
 const closest_span: F32 = 16

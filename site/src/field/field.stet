@@ -22,7 +22,7 @@ const tread_reach = 150
 const pounce_reach = 400
 
 const obedience_seconds: F32 = 12
-const calm_seconds: F32 = 20
+const calm_seconds: F32 = 30
 pub const fright_seconds: F32 = 6
 
 // Where and when a bird flew up from under the fox.

@@ -1,5 +1,5 @@
-// The meadow as the followed bird believes it to be: how far it can see, and a mark wherever it last
-// had news of a relative or of the fox. A mark stays put, wherever its owner has really gone.
+// The meadow as the followed bird believes it to be: how far it can see, and a mark wherever it
+// last had news of a relative or of the fox. A mark stays put, wherever its owner has really gone.
 import gpu
 import graphics { RenderPass }
 import math { tau }
@@ -38,7 +38,9 @@ fn marks_of(world: Field, figure: Figure) -> List<Mark> {
   from = figure.before.mix(figure.after, world.tick_progress()).at
   sight = F32(world.fog.sight_from(member.at)) / F32(spot.meter)
 
-  var marks: List<Mark> = [Mark { from, at: from, color: white, doubt: sight, weight: 0.55, is_bird: false }]
+  var marks: List<Mark> = [
+    Mark { from, at: from, color: white, doubt: sight, weight: 0.55, is_bird: false },
+  ]
   for rank, clue in member.clues {
     if rank == figure.rank or clue.is_in_sight(covey.now) { continue }
     marks.push(mark_of(clue, from, covey.now, light.family_color(figure.family) * 1.2 + 0.15))
@@ -54,7 +56,14 @@ fn marks_of(world: Field, figure: Figure) -> List<Mark> {
 fn mark_of(clue: Clue, from: Vec2, now: Int, color: Rgb) -> Mark {
   age = F32(now - clue.when) / F32(second)
   doubt = 1 + (1 - exp(age * -0.1)) * 1.4
-  Mark { from, at: clue.at.meters(), color, doubt, weight: 0.45 + exp(age * -0.12) * 0.55, is_bird: true }
+  Mark {
+    from,
+    at: clue.at.meters(),
+    color,
+    doubt,
+    weight: 0.45 + exp(age * -0.12) * 0.55,
+    is_bird: true,
+  }
 }
 
 // A dashed line runs from the bird to the mark.
@@ -71,7 +80,11 @@ fn Mark.paint(self, at: Vec2, lighting: Light) -> Rgba {
   if not @is_bird { return circle }
 
   ghost = min(oval(at + vec2(0.08, 0), vec2(0.46, 0.36)), (at - vec2(0.4, -0.24)).length() - 0.2)
-  over(circle + @stroke(ghost.abs(), lighting), @color, cover(ghost, lighting.pixel) * @weight * 0.7)
+  over(
+    circle + @stroke(ghost.abs(), lighting),
+    @color,
+    cover(ghost, lighting.pixel) * @weight * 0.7,
+  )
 }
 
 // A line has a dark edge, so that it shows on pale fog too.

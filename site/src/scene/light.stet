@@ -19,9 +19,9 @@ const hours: [Sky; 4] = [
   },
   Sky {
     sun: rgb(1.3, 1.35, 1.2),
-    shade: srgb(0x2b556b),
-    haze: srgb(0x74a3b8),
-    crest: srgb(0xf5ecd0),
+    shade: srgb(0x214660),
+    haze: srgb(0x6392b0),
+    crest: srgb(0xf5e9cf),
   },
   Sky {
     sun: rgb(1.5, 1, 0.75),
@@ -47,6 +47,9 @@ pub fn Light.new(time: F32, view: Camera2d, pixel: F32) -> Light {
   sky = now + (next - now) * smoothstep(0.3, 1, fract(hour))
   Light { time, view, pixel, sky, sunward: direction(-0.6 - hour / 4 * tau) }
 }
+
+// From 0 at the usual zoom to 1 when the whole meadow is in view, and fine detail would be clutter.
+pub fn Light.remoteness(self) -> F32 { smoothstep(55, 170, (@view.size.x * @view.size.y).sqrt()) }
 
 // Where a place in the meadow is in the picture, from (0, 0) to (1, 1).
 pub fn Light.uv_of(self, at: Vec2) -> Vec2 { (at - @view.top_left) / @view.size }

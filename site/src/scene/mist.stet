@@ -46,8 +46,9 @@ pub fn hidden_at(at: Vec2, veil: Texture, lighting: Light) -> F32 {
 fn paint(air: Vec2, sunward_air: Vec2, depth: F32, voice: Rgba, lighting: Light) -> Rgba {
   (heap, wisps) = billows(air, lighting.time)
   (sunward_heap, _) = billows(sunward_air, lighting.time)
-  height = heap + (wisps - 0.5) * 0.22 + (depth - 1) * 0.3
-  sunlit = smoothstep(0.35, 1.25, height + (heap - sunward_heap) * 1.9)
+  relief = 1 - lighting.remoteness() * 0.62
+  height = 0.5 + (heap - 0.5 + (wisps - 0.5) * 0.22) * relief + (depth - 1) * (0.65 - relief * 0.35)
+  sunlit = smoothstep(0.35, 1.25, height + (heap - sunward_heap) * 1.9 * relief)
   sky = lighting.sky
   color = sky.shade.mix(sky.haze, smoothstep(0.05, 0.7, height)).mix(sky.crest, sunlit * 0.9)
 

@@ -26,15 +26,17 @@ pub fn draw(edit pass: RenderPass, hunter: Fox, veil: Texture, lighting: Light) 
       Pelt { spine: hunter.spine, facing: hunter.facing, reach, lift: hunter.lift() },
     ]),
     :premultiplied,
-    pelt => Quad.square(pelt.spine[2], 4.6),
+    pelt => Quad.square(pelt.spine[2], 4 * pelt.size(lighting)),
     (pixel, pelt) => pelt.paint(pixel.position_2d(), veil, lighting),
   )
 }
 
+// A leaping fox is nearer to the viewer. It's also drawn larger from afar, so it can't be mislaid.
+fn Pelt.size(self, lighting: Light) -> F32 { 1 + @lift * 0.3 + lighting.remoteness() * 0.9 }
+
 fn Pelt.paint(self, place: Vec2, veil: Texture, lighting: Light) -> Rgba {
-  // A leaping fox is nearer to the viewer, and so larger.
-  at = @spine[2] + (place - @spine[2]) / (1 + @lift * 0.3)
-  blur = lighting.pixel * 1.3
+  at = @spine[2] + (place - @spine[2]) / @size(lighting)
+  blur = lighting.pixel * 1.3 / @size(lighting)
   legs = over(transparent, soot, cover(@legs(at), blur))
   fur = @head(@body(legs, at, lighting.sunward, blur), at, blur)
   lit = fur * (lighting.sky.sun * 0.5 + 0.35).opaque()

@@ -49,7 +49,7 @@ fn Thread.paint(self, place: Vec2, along: F32, veil: Texture, lighting: Light) -
   side: F32 = if along < 0.5 { 1 } else { -1 }
   blur = lighting.pixel * 1.2
   prints = cover(footprint(vec2((fract(along * 2) - 0.5) * half, at.y - side * 0.125)), blur)
-  (faint, lit, flash) = @brightness(lighting.time)
+  (faint, lit, flash) = @brightness(lighting)
   line = cover(at.y.abs() - 0.016, blur)
   halo = smoothstep(0.3, 0, at.y.abs()) * (lit * 0.1 + flash * 0.4)
 
@@ -60,8 +60,9 @@ fn Thread.paint(self, place: Vec2, along: F32, veil: Texture, lighting: Light) -
 }
 
 // How much the stride shows by being fresh, by being tied in, and as the light passes over it.
-fn Thread.brightness(self, time: F32) -> (F32, F32, F32) {
-  faint = smoothstep(loose_lifetime, 0, time - @trodden).powi(6)
+fn Thread.brightness(self, lighting: Light) -> (F32, F32, F32) {
+  time = lighting.time
+  faint = smoothstep(loose_lifetime, 0, time - @trodden).powi(6) * (1 - lighting.remoteness() * 0.5)
   since_lit = time - @tied - (@tied - @trodden) / rewind
   if since_lit < 0 { return (faint, 0, 0) }
 
