@@ -35,6 +35,7 @@ task play {
   if canvas.client_width < 600 { place.obey(:zoom(1.35)) }  // Birds would be specks on a phone.
   loop {
     started = await Window.next_frame()
+    for input in controls.collect() { place.obey(input) }
     if @has_gpu == true { await animate(edit place, canvas, started) }
   }
 }

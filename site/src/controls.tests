@@ -1,6 +1,6 @@
-// Each of these leaves the fox away from the middle of the window, where it would be by default.
+// These give the page real events and its twin the Inputs that they stand for, and compare the two.
 import test_tabs { css }
-import ./viewing { Viewing }
+import ./viewing { Viewing, is_fog, is_fur }
 
 with test_tabs
 
@@ -37,13 +37,28 @@ test "the arrow keys steer the fox until they're let go" {
   expect view.shows_fox()
 }
 
-test "the wheel zooms" {
+// The fox's tail is in the right place, and the fox ends where its nose should.
+fn shows_fox_to_scale(view: Viewing) -> Bool {
+  hunter = view.twin.field.fox
+  beyond_nose = hunter.at() + hunter.facing * 1.6
+  is_fur(view.color_at(hunter.spine[4])) and not is_fur(view.color_at(beyond_nose))
+}
+
+test "the wheel and the keys zoom" {
   set_time_limit(2m)
   var view = Viewing()
   view.tab.scroll_by(css("canvas"), 0.0, -300.0)
   view.twin.obey(:zoom(F32(gestures.wheel(PointerEvent { dy: -300.0 }, always_zooms: true).scale)))
   view.pass(until_landing)
-  expect view.twin.camera.view().size.x < 50 and view.shows_fox()
+  expect view.twin.camera.view().size.x < 50 and shows_fox_to_scale(view)
+
+  for key in ["-", "-", "-", "+", "="] {
+    view.tab.press(key)
+    view.twin.obey(:zoom(if key == "-" { 1 / 1.5 } else { 1.5 }))
+  }
+
+  view.pass(1s)
+  expect shows_fox_to_scale(view)
 }
 
 // The fog's colors along a row, after the pointer has gone from `start` to the same place each
@@ -58,7 +73,11 @@ fn fog_after_drag(start: F32) -> List<shading.Rgb> {
 
   view.let_go()
   view.pass(1s)
-  colors = List.filled_by(20, k => view.color_at(vec2(104 + F32(k), 68)))
+  places = List.filled_by(20, k => vec2(104 + F32(k), 68))
+  colors = places.map(at => view.color_at(at))
+
+  // However it's rolled, the fog only clears for a call.
+  expect places.all(at => is_fog(view.color_at(at)) or not view.is_quiet(at))
   view.tab.close()
   colors
 }

@@ -17,10 +17,16 @@ const commands: List<Command<Action>> = [
   Command { id: :flush, label: "Flush the field", keys: "f" },
   Command { id: :follow_quail, label: "Follow a quail", keys: "q" },
   Command { id: :follow_fox, label: "Back to the fox", keys: "escape" },
-  Command { id: :zoom_in, label: "Zoom in", keys: "plus" },
+  Command { id: :zoom_in, label: "Zoom in", keys: "=" },
   Command { id: :zoom_out, label: "Zoom out", keys: "-" },
   Command { id: :sound, label: "Sound on or off", keys: "m" },
   Command { id: :help, label: "Help", keys: "?" },
+]
+
+// These work too, but would only clutter the help.
+const synonyms: List<Command<Action>> = [
+  Command { id: :zoom_in, label: "Zoom in", keys: "plus" },
+  Command { id: :zoom_in, label: "Zoom in", keys: "shift+plus" },
 ]
 
 var listener = shortcuts.Listener()
@@ -43,7 +49,7 @@ fn perform(action: Action) {
 }
 
 pub fn press(key: KeyEvent) {
-  if @listener.press(key, commands) is some(action) { perform(action) }
+  if @listener.press(key, commands + synonyms) is some(action) { perform(action) }
 }
 
 pub view Hud(status: Status) {
@@ -119,7 +125,7 @@ view Help() {
   <dialog.Dialog aria-label="Help" on.close={@shows_help = false}>
     <h2>"Calling Through the Fog"</h2>
     <p>
-      "Each ring is a lost quail calling to its family, and each family has its own color. A bird "
+      "Each ring is a quail calling to its family, and each family has its own color. A bird "
       "only knows where it last saw or heard the others. When all of them meet, they tread a knot."
     </p>
     <p>

@@ -29,6 +29,7 @@ pub type World {
   pub readonly field: Field,
   pub readonly camera: Camera,
   followed: Size? = none,
+  lately_followed: List<Size> = [],
   hand: Vec2? = none,
   swept_from: Vec2? = none,
   heading: Vec2 = Vec2.zero(),
@@ -63,14 +64,22 @@ pub fn World.reveals(self, figure: Figure) -> Bool {
       or covey.birds[watcher.rank].clues[figure.rank].is_in_sight(covey.now))
 }
 
-// The nearest bird of some other family, and one that's lost if there is any.
-fn World.next_quail(self) -> Size? {
-  (last, center) = (@followed_figure()?.family, @camera.place_under(vec2(0.5, 0.5)))
-  List.filled_by(@field.figures.size, index => Size(index)).min_by(index => {
+// Picks the nearest bird of a family that hasn't been followed lately, and a lost one if there is
+// any.
+fn World.follow_next_quail(edit self) {
+  center = @camera.place_under(vec2(0.5, 0.5))
+  @followed = List.filled_by(@field.figures.size, index => Size(index)).min_by(index => {
     figure = @field.figures[index]
     is_home = @field.flock.families[figure.family].home is not none
-    (figure.family == last, is_home, (figure.after.at - center).length().to_int_clamped())
+    (
+      @lately_followed.has(figure.family),
+      is_home,
+      (figure.after.at - center).length().to_int_clamped(),
+    )
   })
+
+  if @followed_figure() is some(figure) { @lately_followed.push(figure.family) }
+  if @lately_followed.size > 8 { _ = @lately_followed.remove(0) }
 }
 
 // `aspect` is the window's width over its height.
@@ -78,16 +87,22 @@ pub fn World.resize(edit self, aspect: F32) { @camera.aspect = aspect }
 
 pub fn World.obey(edit self, input: Input) {
   match input {
-    :hold(point) => @hand = point
+    :hold(point) => (@hand, @swept_from) = (point, @swept_from else point)
     :let_go => (@hand, @swept_from) = (none, none)
     :tap(point) => @field.command(:spring(@camera.place_under(point), sprint))
-    :steer(heading, is_creeping) => (@heading, @is_creeping) = (heading, is_creeping)
+    :steer(heading, is_creeping) => @steer(heading, is_creeping)
     :pounce => @field.command(:spring(@field.fox.at() + @field.fox.facing * 6, sprint))
     :zoom(factor) => @camera.zoom(factor)
     :flush => @field.flush()
-    :follow_quail => @followed = @next_quail()
+    :follow_quail => @follow_next_quail()
     :follow_fox => @followed = none
   }
+}
+
+fn World.steer(edit self, heading: Vec2, is_creeping: Bool) {
+  is_released = heading == Vec2.zero() and @heading != Vec2.zero()
+  if is_released and not @field.fox.is_about_to_leap() { @field.command(:stand) }
+  (@heading, @is_creeping) = (heading, is_creeping)
 }
 
 pub fn World.step(edit self) {

@@ -1,3 +1,4 @@
+import random
 import ./rules/spot { Spot }
 
 fn run(edit world: World, seconds: F32) {
@@ -39,6 +40,16 @@ test "the keys steer at a run or a creep, and the fox can pounce meanwhile" {
   expect world.field.fox.lift() > 0.9
 }
 
+test "the fox stops as soon as the keys are let go" {
+  var world = World()
+  world.obey(:steer(vec2(0, 1), false))
+  run(edit world, 2)
+  released = world.field.fox.at()
+  world.obey(:steer(vec2(0, 0), false))
+  run(edit world, 3)
+  expect (world.field.fox.at() - released).length() < 1.5
+}
+
 test "dragging rolls the fog the same way, and only holding doesn't" {
   var dragged = World(), held = World()
   behind = Spot.from_meters(held.camera.place_under(vec2(0.22, 0.15)))
@@ -60,17 +71,51 @@ test "dragging rolls the fog the same way, and only holding doesn't" {
 test "each request to follow a quail picks a lost bird nearby, from another family" {
   var world = World()
   run(edit world, 50)
-  var last: Size? = none
+  var seen = Set<Size>()
   for _ in 0..5 {
     world.obey(:follow_quail)
     figure = world.followed_figure() else panic("No bird is followed.")
-    expect figure.family != last and world.field.flock.families[figure.family].home is none
+    expect not seen.has(figure.family) and world.field.flock.families[figure.family].home is none
     expect (figure.after.at - world.field.fox.at()).length() < 30
     revealed = world.field.figures.filter(other => world.reveals(other))
     expect revealed.has(figure)
       and revealed.all(
         other => other.family == figure.family and (other.after.at - figure.after.at).length() <= 7
       )
-    last = figure.family
+    seen.add(figure.family)
   }
+}
+
+// A drag can go far outside the window, so these points run from about -1.3 to 1.3.
+fn input_of(kind: u8, x: i8, y: i8) -> Input {
+  point = vec2(F32(x), F32(y)) / 100
+  inputs: List<Input> = [
+    :hold(point),
+    :hold(point),
+    :let_go,
+    :tap(point),
+    :steer(point.map(shading.sign), y > x),
+    :pounce,
+    :zoom(shading.exp(point.x * 3)),
+    :flush,
+    :follow_quail,
+    :follow_fox,
+  ]
+  inputs[kind % 10]
+}
+
+test "whatever the viewer does, the fox stays in one piece and no bird is lost" {
+  set_time_limit(2m)
+  var world = World(), dice = random.new(each(0..4))
+  population = world.field.figures.size
+  for _ in 0..300 {
+    world.obey(input_of(u8(dice.below(10)), i8(dice.below(255) - 127), i8(dice.below(255) - 127)))
+    run(edit world, F32(dice.below(4)) * 0.1)
+    hunter = world.field.fox
+    expect (hunter.spine[6] - hunter.at()).length() < 3.2
+      and (hunter.facing.length() - 1).abs() < 0.01
+    expect world.status().together <= 240 and world.camera.view().top_left.is_finite()
+  }
+
+  expect world.field.flock.families.sum(covey => covey.birds.size) == population
 }

@@ -22,14 +22,14 @@ const tread_reach = 150
 const pounce_reach = 400
 
 const obedience_seconds: F32 = 12
-const calm_seconds: F32 = 30
+const longest_calm = 30 * bird.second
 pub const fright_seconds: F32 = 6
 
 // Where and when a bird flew up from under the fox.
 pub data Fright { at: Vec2, time: F32 }
 
 // `wild_at` is when the fox goes back to hunting by itself, and `flush_at` is when the whole field
-// will next go up.
+// will next go up. `calm_ticks` is how long the wild fox has had a calm field.
 pub type Field {
   pub readonly flock: Flock,
   pub readonly fog: Fog,
@@ -43,6 +43,7 @@ pub type Field {
   instinct: Instinct = Instinct(),
   wild_at: F32 = 0,
   flush_at: F32? = none,
+  calm_ticks: Size = 0,
 }
 
 pub fn Field.new(seed: Int) -> Field {
@@ -119,14 +120,16 @@ fn Field.startle(edit self, reach: Int) {
 // again.
 fn Field.hunt(edit self) {
   if @instinct.plan(@fox, @calls, @time()) is some(plan) { @fox.plan = plan }
-  is_calm = not @flock.is_panicking() and @flock.together_count() >= flock.family_count * 95 / 100
-  if is_calm and @flush_at is none { @flush_at = @time() + calm_seconds }
+  is_calm = @flock.together_count() >= flock.family_count * 95 / 100
+  @calm_ticks = if is_calm { @calm_ticks + 1 } else { 0 }
+  if @calm_ticks == longest_calm { @flush() }
 }
 
 // Has the fox do as the viewer says, and hold off hunting for a while.
 pub fn Field.command(edit self, plan: Plan) {
   @fox.plan = plan
   @wild_at = @time() + obedience_seconds
+  @calm_ticks = 0
 }
 
 pub fn Field.flush(edit self) { @flush_after(0) }

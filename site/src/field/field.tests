@@ -69,10 +69,10 @@ test "left alone, the field goes round from panic to calm and back" {
 
 test "a calm field isn't flushed while the viewer has the fox" {
   var meadow = Field(1)
-  for _ in 0..3 {
+  run(edit meadow, 15)
+  for _ in 0..4 {
     meadow.command(:stand)
     run(edit meadow, 10)
+    expect meadow.flock.together_count() > 230
   }
-
-  expect meadow.flock.together_count() == 240
 }

@@ -83,6 +83,4 @@ fn rebound(place: F32, extent: F32) -> F32 {
   if place < low { 2 * low - place } else if place > high { 2 * high - place } else { place }
 }
 
-pub fn Flock.is_panicking(self) -> Bool { not @alarms.is_empty() }
-
 pub fn Flock.together_count(self) -> Size { @families.count(covey => covey.home is not none) }
