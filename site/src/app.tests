@@ -131,3 +131,48 @@ test "a pounce on a family leaves feathers in the air" {
     .map(feather => view.color_at(feather.at - direction(feather.angle) * 0.08))
   expect quills.count(color => color.r > color.b + 15 and color.g > 150) >= 3
 }
+
+test "a searching bird leaves footprints that show through the fog" {
+  set_time_limit(2m)
+  var view = Viewing()
+  view.pass(16s)
+  (now, trails) = (view.twin.field.time(), view.twin.field.trails)
+  var checked = 0, seen = 0
+  for family, trail in trails {
+    stride = trail.strides.first_where(stride => {
+      now - stride.trodden < 3
+        and view.shows(stride.to)
+        and view.is_quiet(stride.to)
+        and view.is_bare(stride.from)
+    }) else continue
+
+    side = (stride.to - stride.from).normalize_or_zero().perpendicular()
+    checked += 1
+    if view.stands_out(
+      stride.from.mix(stride.to, 0.22) + side * 0.125,
+      stride.from + side * 0.5,
+      family,
+    ) {
+      seen += 1
+    }
+  }
+
+  expect checked >= 5 and seen > checked / 2
+}
+
+test "the fog is paler where it lies thicker" {
+  set_time_limit(2m)
+  var view = Viewing()
+  for _ in 0..4 {
+    view.tab.press("-")
+    view.twin.obey(:zoom(1 / 1.5))
+  }
+
+  view.pass(9s)
+  places = List
+    .filled_by(800, k => vec2(F32(k % 40) * 5.5 + 10, F32(k / 40) * 6.5 + 15))
+    .filter(at => view.shows(at) and view.is_quiet(at))
+    .sorted_by(at => view.twin.field.fog.thickness_at(spot.Spot.from_meters(at)))
+  (thin, thick) = (places[..30], places[places.size - 30..])
+  expect thick.sum(at => view.color_at(at).r) > thin.sum(at => view.color_at(at).r) + 30 * 10
+}
