@@ -25,6 +25,11 @@ test "flushed birds fly above the fog" {
     view.twin.field.figures.filter(bird => bird.before.lift > 0.7 and view.shows(bird.before.at))
   expect flying.size > 20
   expect flying.count(bird => is_brown(view.color_at(bird.before.at))) > flying.size * 3 / 4
+
+  // Each has its family's color on its breast, which is at the front.
+  expect flying.count(bird => {
+    likeness(view.color_at(bird.before.at + bird.before.facing * 0.36), bird.family) > 0.8
+  }) > flying.size * 2 / 3
 }
 
 test "a call is a ring in its family's color, and uncovers the caller and the meadow" {

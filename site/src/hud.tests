@@ -69,15 +69,19 @@ test "following a quail shows it, what it knows, and where it believes its famil
     clues = seen.twin.field.flock.families[figure.family].birds[figure.rank].clues
     clues.first_where(
       clue => clue.sense == :heard
-        and seen.twin.field.tick() - clue.when < 20
+        and seen.twin.field.tick() - clue.when < 90
         and seen.shows(clue.at.meters())
+        and seen.is_quiet(clue.at.meters())
     )
   })
 
   figure = view.twin.followed_figure() else panic("It's being followed.")
   expect (view.pixel_of(figure.before.at) - window_size / 2).length() < 30
   expect is_brown(view.color_at(figure.before.at))
-  expect view.stands_out(guess.at.meters(), guess.at.meters() + vec2(0, 0.65), figure.family)
+  ghost = guess.at.meters()
+  for part in [vec2(-0.3, 0), vec2(0, 0.1), vec2(0.4, -0.24)] {
+    expect view.stands_out(ghost + part, ghost + vec2(-0.2, -0.7), figure.family)
+  }
 
   page = view.twin.status().diary else panic("It has a diary.")
   expect view.tab.texts(css(".diary hgroup")) == ["{page.name} {page.doing} · {page.count}"]
