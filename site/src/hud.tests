@@ -1,6 +1,6 @@
 import shading { vec2 }
 import test_tabs { css, role }
-import ./viewing { Viewing, is_brown, window_size }
+import ./viewing { Viewing, is_brown, is_vivid, window_size }
 import ./whistles
 
 with test_tabs
@@ -80,7 +80,7 @@ test "following a quail shows it, what it knows, and where it believes its famil
   expect is_brown(view.color_at(figure.before.at))
   ghost = guess.at.meters()
   for part in [vec2(-0.3, 0), vec2(0, 0.1), vec2(0.4, -0.24)] {
-    expect view.stands_out(ghost + part, ghost + vec2(-0.2, -0.7), figure.family)
+    expect is_vivid(view.color_at(ghost + part), figure.family)
   }
 
   page = view.twin.status().diary else panic("It has a diary.")

@@ -133,6 +133,9 @@ pub fn likeness(color: Rgb, family: Size) -> F32 {
   chroma(color).normalize_or_zero().dot(hue_of(family))
 }
 
+// Whether a color has more of a family's in it than any fog has.
+pub fn is_vivid(color: Rgb, family: Size) -> Bool { chroma(color).dot(hue_of(family)) > 70 }
+
 fn hue_of(family: Size) -> Vec2 {
   chroma(light.family_color(family).to_srgb()).normalize_or_zero()
 }
