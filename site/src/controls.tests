@@ -61,6 +61,20 @@ test "the wheel and the keys zoom" {
   expect shows_fox_to_scale(view)
 }
 
+test "a pinch zooms, and doesn't make the fox pounce" {
+  set_time_limit(2m)
+  var view = Viewing()
+  view.skip(until_landing)
+  view.tab.finger_down(css("canvas"), 350.0, 150.0)
+  view.tab.finger_down(css("canvas"), 450.0, 150.0, finger: 2)
+  view.tab.finger_move(css("canvas"), 550.0, 150.0, finger: 2)
+  view.tab.finger_up(finger: 2)
+  view.tab.finger_up()
+  view.twin.obey(:zoom(2))
+  view.pass(2s)
+  expect shows_fox_to_scale(view)
+}
+
 // The fog's colors along a row, after the pointer has gone from `start` to the same place each
 // time.
 fn fog_after_drag(start: F32) -> List<shading.Rgb> {

@@ -103,12 +103,12 @@ fn Quail.back(self, under: Rgba, at: Vec2, sunward: Vec2, blur: F32) -> Rgba {
 fn Quail.head(self, under: Rgba, at: Vec2, stride: F32, blur: F32) -> Rgba {
   from_head = at - vec2(0.5 + stride * 0.03 + @pose.song * 0.09 - @pose.crouch * 0.12, 0)
   mirrored = vec2(from_head.x, from_head.y.abs())
-  beak = taper(mirrored, vec2(0.1, 0), vec2(0.24, @pose.song * 0.045), 0.05, 0.012)
+  beak = taper(mirrored, vec2(0.1, 0), vec2(0.26, @pose.song * 0.045), 0.05, 0.012)
   brow = taper(mirrored, vec2(0.11, 0.06), vec2(-0.08, 0.115), 0.016, 0.02)
-  plume = taper(from_head, vec2(0, 0), vec2(0.2, 0.13 + stride * 0.05), 0.015, 0.05)
+  plume = taper(from_head, vec2(-0.1, 0), vec2(0.09, stride * 0.05), 0.015, 0.055)
 
-  var paint = over(under, rgb(0.7, 0.45, 0.15), cover(beak, blur))
-  paint = over(paint, rgb(0.2, 0.08, 0.035), cover(oval(from_head, vec2(0.18, 0.16)), blur))
+  var paint = over(under, rgb(0.85, 0.6, 0.22), cover(beak, blur))
+  paint = over(paint, rgb(0.36, 0.14, 0.05), cover(oval(from_head, vec2(0.18, 0.16)), blur))
   paint = over(paint, rgb(0.95, 0.9, 0.78), cover(brow, blur))
   over(paint, rgb(0.02, 0.015, 0.02), cover(plume, blur))
 }

@@ -74,7 +74,7 @@ fn Thread.brightness(self, lighting: Light) -> (F32, F32, F32) {
 fn footprint(at: Vec2) -> F32 {
   (mirrored, heel) = (vec2(at.x, at.y.abs()), vec2(-0.07, 0))
   min(
-    taper(mirrored, heel - vec2(0.04, 0), vec2(0.12, 0), 0.026, 0.018),
-    taper(mirrored, heel, vec2(0.05, 0.09), 0.026, 0.018),
+    taper(mirrored, heel, vec2(0.12, 0), 0.03, 0.014),
+    taper(mirrored, heel, vec2(0.07, 0.095), 0.03, 0.014),
   )
 }
