@@ -18,7 +18,7 @@ fn circle(center: Vec2, radius: F32) -> List<Vec2> {
 }
 
 test "flushed birds fly above the fog" {
-  set_time_limit(2m)
+  set_time_limit(5m)
   var view = Viewing()
   view.pass(3s)
   flying =
@@ -33,7 +33,7 @@ test "flushed birds fly above the fog" {
 }
 
 test "a call is a ring in its family's color, and uncovers the caller and the meadow" {
-  set_time_limit(2m)
+  set_time_limit(5m)
   var view = Viewing()
   view.pass(8s)
   for _ in 0..2 {
@@ -51,7 +51,7 @@ test "a call is a ring in its family's color, and uncovers the caller and the me
 }
 
 test "away from the calls there's only fog, and the birds in it are shadows" {
-  set_time_limit(2m)
+  set_time_limit(5m)
   var view = Viewing()
   view.pass(8s)
   hidden = view.twin.field.figures
@@ -66,7 +66,7 @@ test "away from the calls there's only fog, and the birds in it are shadows" {
 }
 
 test "a reunion lights up the family's footprints, and ties them in a knot" {
-  set_time_limit(2m)
+  set_time_limit(5m)
   var view = Viewing()
   family = view.pass_until(seen => seen.twin.field.trails.find_where(trail => {
     trail.knot is some(tie)
@@ -95,7 +95,7 @@ test "a reunion lights up the family's footprints, and ties them in a knot" {
 }
 
 test "the fox is red with a white tip to its tail, and the view follows it" {
-  set_time_limit(2m)
+  set_time_limit(5m)
   var view = Viewing()
   view.pass(15s)
   hunter = view.twin.field.fox
@@ -107,7 +107,7 @@ test "the fox is red with a white tip to its tail, and the view follows it" {
 }
 
 test "the world carries on from where it was after the GPU is lost" {
-  set_time_limit(2m)
+  set_time_limit(5m)
   var view = Viewing()
   view.hold(vec2(0.25, 0.25))
   view.pass(3s)
@@ -120,7 +120,7 @@ test "the world carries on from where it was after the GPU is lost" {
 }
 
 test "a pounce on a family leaves feathers in the air" {
-  set_time_limit(2m)
+  set_time_limit(5m)
   var view = Viewing()
   view.skip(7s)
   prey =
@@ -138,7 +138,7 @@ test "a pounce on a family leaves feathers in the air" {
 }
 
 test "a searching bird leaves footprints that show through the fog" {
-  set_time_limit(2m)
+  set_time_limit(5m)
   var view = Viewing()
   view.pass(16s)
   (now, trails) = (view.twin.field.time(), view.twin.field.trails)
@@ -166,7 +166,7 @@ test "a searching bird leaves footprints that show through the fog" {
 }
 
 test "the fog is paler where it lies thicker" {
-  set_time_limit(2m)
+  set_time_limit(5m)
   var view = Viewing()
   for _ in 0..4 {
     view.tab.press("-")

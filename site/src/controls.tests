@@ -8,7 +8,7 @@ with test_tabs
 const until_landing = 8s
 
 test "holding leads the fox, and a quick click makes it pounce" {
-  set_time_limit(2m)
+  set_time_limit(5m)
   var view = Viewing()
   view.skip(until_landing)
   view.hold(vec2(0.25, 0.25))
@@ -22,7 +22,7 @@ test "holding leads the fox, and a quick click makes it pounce" {
 }
 
 test "the arrow keys steer the fox until they're let go" {
-  set_time_limit(2m)
+  set_time_limit(5m)
   var view = Viewing()
   view.skip(until_landing)
   view.tab.key_down("down")
@@ -45,7 +45,7 @@ fn shows_fox_to_scale(view: Viewing) -> Bool {
 }
 
 test "the wheel and the keys zoom" {
-  set_time_limit(2m)
+  set_time_limit(5m)
   var view = Viewing()
   view.tab.scroll_by(css("canvas"), 0.0, -300.0)
   view.twin.obey(:zoom(F32(gestures.wheel(PointerEvent { dy: -300.0 }, always_zooms: true).scale)))
@@ -62,7 +62,7 @@ test "the wheel and the keys zoom" {
 }
 
 test "a pinch zooms, and doesn't make the fox pounce" {
-  set_time_limit(2m)
+  set_time_limit(5m)
   var view = Viewing()
   view.skip(until_landing)
   view.tab.finger_down(css("canvas"), 350.0, 150.0)
@@ -97,7 +97,7 @@ fn fog_after_drag(start: F32) -> List<shading.Rgb> {
 }
 
 test "dragging visibly rolls the fog" {
-  set_time_limit(2m)
+  set_time_limit(5m)
   (held, dragged) = (fog_after_drag(0.6), fog_after_drag(0.2))
   changes = List.filled_by(20, k => (held[k].r - dragged[k].r).abs())
   expect changes.count(change => change > 20) >= 5

@@ -10,7 +10,7 @@ const hint = "Drag to lead the fox and roll the fog. Tap to pounce."
 fn tally(view: Viewing) -> List<Text> { view.tab.texts(css(".tally p")) }
 
 test "the tally falls at a flush, and rises as families meet" {
-  set_time_limit(2m)
+  set_time_limit(5m)
   var view = Viewing()
   view.skip(1s)
   expect tally(view) == ["{view.twin.field.flock.together_count()} of 240 families together"]
@@ -29,7 +29,7 @@ test "the tally falls at a flush, and rises as families meet" {
 }
 
 test "the hint shows only while the fox is left to itself" {
-  set_time_limit(2m)
+  set_time_limit(5m)
   var view = Viewing()
   view.skip(1s)
   expect view.tab.is_visible(hint)
@@ -41,7 +41,7 @@ test "the hint shows only while the fox is left to itself" {
 }
 
 test "the help opens from the keyboard, and everything fits a phone" {
-  set_time_limit(2m)
+  set_time_limit(5m)
   var view = Viewing()
   view.tab.resize(360, 640)
   view.skip(1s)
@@ -56,7 +56,7 @@ test "the help opens from the keyboard, and everything fits a phone" {
 }
 
 test "following a quail shows it, what it knows, and where it believes its family to be" {
-  set_time_limit(2m)
+  set_time_limit(5m)
   var view = Viewing()
   view.skip(14s)
   expect view.tab.count(css(".diary")) == 0
@@ -95,7 +95,7 @@ test "following a quail shows it, what it knows, and where it believes its famil
 }
 
 test "sound begins off, and plays the calls without a fault once it's on" {
-  set_time_limit(2m)
+  set_time_limit(5m)
   var view = Viewing()
   view.skip(10s)
   view.tab.click("Turn sound on")

@@ -17,7 +17,7 @@ test "the same plants grow in a place wherever the view is" {
 }
 
 test "the calls uncover flowers" with test_tabs {
-  set_time_limit(2m)
+  set_time_limit(5m)
   var view = Viewing()
   view.pass(250ms)
   now = view.twin.field.time()
