@@ -47,6 +47,13 @@ const fox_memory = 10 * second
 
 // Where the bird believes the fox to be, unless it has had time to forget.
 pub fn Bird.known_fox(self, now: Int) -> Spot? {
+  // Only its age decides whether news is kept, so a near fox is never forgotten before a far one.
+  claim if @fox is some(clue) and now - clue.when <= 100 {
+    result == clue.at
+  } else {
+    result is none
+  }
+
   clue = try @fox
   if now - clue.when <= fox_memory { clue.at } else { none }
 }

@@ -62,11 +62,10 @@ pub fn Family.step(edit self, fog: Fog, fox: Prowler) {
     }
   }
 
-  // A bird only calls if `choose` says so, which is where its fear of the fox is proved.
+  // A bird on the ground calls exactly when `choose` says so.
   claim every rank, member in old @birds {
-    if @birds[rank].is_calling() {
-      choice.choose(member, old @home, old @now) is :call | :answer
-    }
+    @birds[rank].is_calling()
+      == (not member.is_flying() and choice.choose(member, old @home, old @now) is :call | :answer)
   }
 
   // No family goes on searching once all of it stands around one bird.
@@ -85,7 +84,8 @@ pub fn Family.step(edit self, fog: Fog, fox: Prowler) {
 fn act(member: Bird, home: Home?, now: Int) -> Bird {
   claim result.rank == member.rank and result.clues == member.clues
   claim if home is some(known) and is_present(member, known.at) { is_present(result, known.at) }
-  claim if result.is_calling() { choice.choose(member, home, now) is :call | :answer }
+  claim result.is_calling()
+    == (not member.is_flying() and choice.choose(member, home, now) is :call | :answer)
 
   if member.act is :fly(flight) { return fly_on(member, flight, now + 1) }
   match choice.choose(member, home, now) {

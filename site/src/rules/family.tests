@@ -72,3 +72,24 @@ test "a family that's flung far out of earshot meets again where it parted" {
   run(edit family, 600 * second)
   expect family.home is not none
 }
+
+// The ticks at which the eldest calls, while a fox that it can hear stays this far north of it.
+fn calls_with_fox(gap: Int?) -> List<Int> {
+  var family = Family(4, nest, 1), ticks = List<Int>()
+  mist = Fog()
+  for _ in 0..600 * second {
+    at = family.birds[0].at
+    fox = gap.map(north => Prowler { at: Spot.nearest(at.x, at.y - north), noise: 60 * meter })
+    family.step(mist, fox else far_fox)
+    if family.birds[0].is_calling() { ticks.push(family.now) }
+  }
+
+  ticks
+}
+
+test "a bird calls as usual when it hears a distant fox, and never when it sees one close by" {
+  usual = calls_with_fox(none)
+  expect usual.size > 3
+  expect calls_with_fox(each(25, 50) * meter) == usual
+  expect calls_with_fox(5 * meter).is_empty()
+}

@@ -1,0 +1,46 @@
+// The spec's rules, as someone who watches a family would put them. They speak only of what a whole
+// tick does, so they still have to hold if `Family.step` and its claims are changed together.
+import ./bird { Bird }
+import ./family { Family }
+import ./fog { Fog }
+import ./senses { Prowler }
+
+fn stepped(covey: Family, mist: Fog, fox: Prowler) -> Family {
+  var next = covey
+  next.step(mist, fox)
+  next
+}
+
+// If a bird calls or answers, then so does the same bird when it believes the fox to be farther
+// off, or knows of none. That's so wherever the fox and its relatives really are.
+pub proof fn a_nearer_fox_never_draws_a_call(
+  wary: Family,
+  easy: Family,
+  rank: Size,
+  mist: Fog,
+  fox: Prowler,
+  other_fox: Prowler,
+) {
+  require rank < wary.birds.size == easy.birds.size
+  require wary.home == easy.home and wary.now == easy.now
+  require easy.birds[rank] == Bird { ..wary.birds[rank], fox: easy.birds[rank].fox }
+  require if easy.birds[rank].known_fox(easy.now) is some(far) {
+    wary.birds[rank].known_fox(wary.now) is some(near)
+      and wary.birds[rank].at.distance_squared(near) <= wary.birds[rank].at.distance_squared(far)
+  }
+
+  claim if stepped(wary, mist, fox) returns first
+      and stepped(easy, mist, other_fox) returns second {
+    if first.birds[rank].act is :call | :answer { second.birds[rank].act is :call | :answer }
+  }
+}
+
+// No bird gives itself away to a fox that it has placed within 6 m in the last ten seconds.
+pub proof fn silent_beside_the_fox(covey: Family, rank: Size, mist: Fog, fox: Prowler) {
+  require rank < covey.birds.size
+  require covey.birds[rank].fox is some(clue)
+    and covey.now - clue.when <= 100
+    and covey.birds[rank].at.distance_squared(clue.at) <= 600 * 600
+
+  claim if stepped(covey, mist, fox) returns next { next.birds[rank].act is not :call | :answer }
+}
