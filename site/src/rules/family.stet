@@ -44,6 +44,22 @@ pub fn Family.new(size: FamilySize, at: Spot, seed: Int) -> Family {
   Family { birds, home: Home { at, since: -60 * second } }
 }
 
+// All that a tick does to a bird, apart from the news that it brings.
+pub spec fn does_as_it_chose(before: Bird, after: Bird, home: Home?, now: Int) -> Bool {
+  done = Bird { ..after, clues: before.clues, fox: before.fox }
+  if before.act is :fly(flight) { return done == fly_on(before, flight, now + 1) }
+  match choice.choose(before, home, now) {
+    :call => done == Bird { ..before, act: :call, called_at: now }
+    :answer => done == Bird { ..before, act: :answer, called_at: now }
+    :walk(to) => if home is some(known) and known.at.distance_squared(to) > 250 * 250 {
+      done == Bird { ..before, act: :keep_still }
+    } else {
+      done == Bird { ..before, act: :walk, at: to }
+    }
+    :keep_still => done == Bird { ..before, act: :keep_still }
+  }
+}
+
 // One tick: each bird acts on what it knew, then looks and listens, and then counts heads.
 pub fn Family.step(edit self, fog: Fog, fox: Prowler) {
   claim @birds.size == old @birds.size
@@ -62,7 +78,12 @@ pub fn Family.step(edit self, fog: Fog, fox: Prowler) {
     }
   }
 
-  // A bird on the ground calls exactly when `choose` says so.
+  // A bird does what it chose, and it chooses without being shown any other bird.
+  claim every rank, member in old @birds {
+    does_as_it_chose(member, @birds[rank], old @home, old @now)
+  }
+
+  // In particular, a bird on the ground calls exactly when `choose` says so.
   claim every rank, member in old @birds {
     @birds[rank].is_calling()
       == (not member.is_flying() and choice.choose(member, old @home, old @now) is :call | :answer)
@@ -84,8 +105,7 @@ pub fn Family.step(edit self, fog: Fog, fox: Prowler) {
 fn act(member: Bird, home: Home?, now: Int) -> Bird {
   claim result.rank == member.rank and result.clues == member.clues
   claim if home is some(known) and is_present(member, known.at) { is_present(result, known.at) }
-  claim result.is_calling()
-    == (not member.is_flying() and choice.choose(member, home, now) is :call | :answer)
+  claim does_as_it_chose(member, result, home, now)
 
   if member.act is :fly(flight) { return fly_on(member, flight, now + 1) }
   match choice.choose(member, home, now) {
@@ -133,7 +153,10 @@ fn call_the_roll(birds: [Bird], now: Int) -> Home? {
 pub fn Family.flush(edit self, rank: Size, to: Spot) {
   require rank < @birds.size
   claim @birds.size == old @birds.size and @home is none and @birds[rank].is_flying()
-  claim every other, member in @birds { member.clues == (old @birds)[other].clues }
+  claim @now == old @now
+  claim every other, member in old @birds {
+    @birds[other] == if other == rank { Bird { ..member, act: @birds[rank].act } } else { member }
+  }
 
   from = @birds[rank].at
   lands = @now + second + (from.meters() - to.meters()).length().to_int_clamped(0, 100)

@@ -63,6 +63,29 @@ test "moving a hidden, silent bird changes nothing that its family does until it
   expect east.birds[1..] == west.birds[1..]
 }
 
+test "wherever any one bird is hidden, the rest search for it in just the same way" {
+  hidden = each(0..4)
+  var east = Family(4, nest, each(0..3)), west = copy east, walks = [0; 4]
+  mist = Fog()
+  for _ in 0..30 {
+    // The hidden bird is kept out of earshot, by being flushed back to the same place.
+    east.flush(hidden, beside_nest(95, 0))
+    west.flush(hidden, beside_nest(-95, 10))
+    for _ in 0..12 * second {
+      east.step(mist, far_fox)
+      west.step(mist, far_fox)
+      for rank, member in east.birds {
+        if rank == hidden { continue }
+        expect member == west.birds[rank]
+        if member.act == :walk { walks[rank] += 1 }
+      }
+    }
+  }
+
+  // Each of the others did walk, so each had the chance to lean toward it.
+  expect walks.count(steps => steps > 100) == 3
+}
+
 test "a family that's flung far out of earshot meets again where it parted" {
   var family = Family(4, nest, each(0..5))
   for rank, place in [(-95, -75), (130, 70), (-90, 70), (120, -70)] {

@@ -1,6 +1,7 @@
 // The spec's rules, as someone who watches a family would put them. They speak only of what a whole
 // tick does, so they still have to hold if `Family.step` and its claims are changed together.
 import ./bird { Bird }
+import ./choice
 import ./family { Family }
 import ./fog { Fog }
 import ./senses { Prowler }
@@ -9,6 +10,25 @@ fn stepped(covey: Family, mist: Fog, fox: Prowler) -> Family {
   var next = covey
   next.step(mist, fox)
   next
+}
+
+// A bird steers by what it knows. Wherever its relatives and the fox really are, and however the
+// fog lies, it does the same thing and ends in the same place. Only its news can differ.
+pub proof fn a_bird_steers_by_what_it_knows(
+  one: Family,
+  other: Family,
+  rank: Size,
+  mists: (Fog, Fog),
+  foxes: (Prowler, Prowler),
+) {
+  require rank < one.birds.size == other.birds.size
+  require one.birds[rank] == other.birds[rank] and one.home == other.home and one.now == other.now
+
+  claim if stepped(one, mists.0, foxes.0) returns first
+      and stepped(other, mists.1, foxes.1) returns second {
+    first.birds[rank]
+      == Bird { ..second.birds[rank], clues: first.birds[rank].clues, fox: first.birds[rank].fox }
+  }
 }
 
 // If a bird calls or answers, then so does the same bird when it believes the fox to be farther
@@ -33,6 +53,13 @@ pub proof fn a_nearer_fox_never_draws_a_call(
       and stepped(easy, mist, other_fox) returns second {
     if first.birds[rank].act is :call | :answer { second.birds[rank].act is :call | :answer }
   }
+
+  choice.a_nearer_fox_never_draws_a_call(
+    wary.birds[rank],
+    easy.birds[rank].fox,
+    wary.home,
+    wary.now,
+  )
 }
 
 // No bird gives itself away to a fox that it has placed within 6 m in the last ten seconds.
