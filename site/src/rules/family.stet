@@ -62,7 +62,7 @@ pub spec fn does_as_it_chose(before: Bird, after: Bird, home: Home?, now: Int) -
 
 // One tick: each bird acts on what it knew, then looks and listens, and then counts heads.
 pub fn Family.step(edit self, fog: Fog, fox: Prowler) {
-  claim @birds.size == old @birds.size
+  claim @birds.size == old @birds.size and @now == old @now + 1
 
   // A bird knows a relative's position only from its last sighting or call.
   claim every rank, member in @birds {
@@ -76,6 +76,17 @@ pub fn Family.step(edit self, fog: Fog, fox: Prowler) {
         @now,
       )
     }
+  }
+
+  // It knows of the fox in the same way.
+  claim every rank, member in @birds {
+    senses.is_honest_news_of_fox(
+      (old @birds)[rank].fox,
+      member,
+      fox,
+      fog.sight_from(member.at),
+      @now,
+    )
   }
 
   // A bird does what it chose, and it chooses without being shown any other bird.

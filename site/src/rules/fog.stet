@@ -23,6 +23,7 @@ pub type Sight = Int where shortest_sight <= it <= longest_sight
 // Fog is only ever moved. None is made, and none is lost.
 pub type Fog { pub readonly cells: List<Thickness> } where cells.size == cell_count
   claim @cells.sum() == usual * cell_count
+  claim every cell in @cells { cell * 4 >= usual }
 
 pub fn Fog.new() -> Fog { Fog { cells: List.filled(cell_count, usual) } }
 
@@ -41,12 +42,30 @@ pub fn Fog.roll(edit self, from: Cell, to: Cell, amount: Size) {
 }
 
 pub fn Fog.thickness_at(self, at: Spot) -> Thickness {
+  // It's that of the 2.5 m square that the spot is in, and there are 96 of those in a row.
+  claim every row in 0..64 {
+    every column in 0..96 {
+      if 0 <= at.x - column * 250 < 250 and 0 <= at.y - row * 250 < 250 {
+        result == @cells[row * 96 + column]
+      }
+    }
+  }
+
   @cells[min(at.y / cell_size, rows - 1) * columns + min(at.x / cell_size, columns - 1)]
 }
 
 pub fn Fog.sight_from(self, at: Spot) -> Sight {
   lost = (@thickness_at(at) - thinnest) * (longest_sight - shortest_sight) / (thickest - thinnest)
   longest_sight - lost
+}
+
+// Of two birds, the one in thicker fog never sees farther, and it sees less if the fog is thicker
+// by a hundredth of the usual amount.
+pub proof fn thicker_fog_shortens_sight(thick: Fog, here: Spot, thin: Fog, there: Spot) {
+  spec more = thick.thickness_at(here) - thin.thickness_at(there)
+
+  claim if more >= 0 { thick.sight_from(here) <= thin.sight_from(there) }
+  claim if more * 100 >= usual { thick.sight_from(here) < thin.sight_from(there) }
 }
 
 test "rolling fog onto a bird shortens its sight, and lengthens its neighbor's" {

@@ -12,13 +12,15 @@ const vagueness = 8
 // The fox as it really is. `noise` is how far its footsteps carry.
 pub data Prowler { at: Spot, noise: Size = 0 }
 
+// The rules below spell out their own limits, so that a slip in a constant can't change them too.
+
 // A bird in flight is above the fog, where it neither senses its family nor is seen by them.
 spec fn sees(bird: Bird, relative: Bird, sight: Sight) -> Bool {
   not bird.is_flying() and not relative.is_flying() and bird.at.is_within(sight, relative.at)
 }
 
 spec fn hears(bird: Bird, relative: Bird) -> Bool {
-  not bird.is_flying() and relative.is_calling() and bird.at.is_within(earshot, relative.at)
+  not bird.is_flying() and relative.is_calling() and bird.at.is_within(4000, relative.at)
 }
 
 spec fn is_fair_guess(guess: Spot, ear: Spot, voice: Spot) -> Bool {
@@ -42,6 +44,26 @@ pub spec fn is_honest_news(
     after.sense == :heard and after.when == now and is_fair_guess(after.at, bird.at, relative.at)
   } else {
     after == before
+  }
+}
+
+// The same rule for the fox, which is heard from as far as its footsteps carry.
+pub spec fn is_honest_news_of_fox(
+  before: Clue?,
+  bird: Bird,
+  fox: Prowler,
+  sight: Sight,
+  now: Int,
+) -> Bool {
+  if bird.at.is_within(sight + sight / 2, fox.at) {
+    bird.fox == Clue { at: fox.at, when: now, sense: :seen }
+  } else if bird.at.is_within(fox.noise, fox.at) {
+    bird.fox is some(clue)
+      and clue.sense == :heard
+      and clue.when == now
+      and is_fair_guess(clue.at, bird.at, fox.at)
+  } else {
+    bird.fox == before
   }
 }
 
@@ -73,6 +95,8 @@ fn place_by_ear(voice: Spot, ear: Spot, seed: Int, now: Int) -> Spot {
 
 // A fox is larger than a quail, so it shows through the fog from half as far again.
 pub fn news_of_fox(fox: Prowler, bird: Bird, sight: Sight, now: Int) -> Clue? {
+  claim is_honest_news_of_fox(bird.fox, Bird { ..bird, fox: result }, fox, sight, now)
+
   if bird.at.is_within(sight * 3 / 2, fox.at) {
     Clue { at: fox.at, when: now, sense: :seen }
   } else if bird.at.is_within(fox.noise, fox.at) {
