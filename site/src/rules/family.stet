@@ -60,6 +60,12 @@ pub spec fn does_as_it_chose(before: Bird, after: Bird, home: Home?, now: Int) -
   }
 }
 
+spec fn all_see(birds: [Bird], rank: Int, at: Spot, now: Int) -> Bool {
+  every member in birds {
+    member.clues.get(rank) == Clue { at, when: now, sense: :seen }
+  }
+}
+
 // One tick: each bird acts on what it knew, then looks and listens, and then counts heads.
 pub fn Family.step(edit self, fog: Fog, fox: Prowler) {
   claim @birds.size == old @birds.size and @now == old @now + 1
@@ -98,6 +104,13 @@ pub fn Family.step(edit self, fog: Fog, fox: Prowler) {
   claim every rank, member in old @birds {
     @birds[rank].is_calling()
       == (not member.is_flying() and choice.choose(member, old @home, old @now) is :call | :answer)
+  }
+
+  // A home gives no place away. When it's made, every bird is looking at a member that stands on
+  // it, and after that it never moves.
+  claim if old @home is not none { @home == old @home }
+  claim if old @home is none and @home is some(home) {
+    home.since == @now and any counter in 0..@birds.size { all_see(@birds, counter, home.at, @now) }
   }
 
   // No family goes on searching once all of it stands around one bird.
@@ -154,9 +167,40 @@ fn perceive(member: Bird, family: [Bird], fog: Fog, fox: Prowler, now: Int) -> B
   Bird { ..member, clues, fox: senses.news_of_fox(fox, member, sight, now) }
 }
 
+// What a bird sees is really there, and no fog hides a relative that's beside it.
+spec fn trusts_its_eyes(member: Bird, clue: Clue, relative: Bird, now: Int) -> Bool {
+  are_down = not member.is_flying() and not relative.is_flying()
+  if clue.is_in_sight(now) {
+    are_down and clue.at == relative.at
+  } else {
+    not (are_down and member.at.is_within(huddle, relative.at))
+  }
+}
+
 // The search ends when some bird counts the whole family beside it.
 fn call_the_roll(birds: [Bird], now: Int) -> Home? {
+  proved require every rank, member in birds {
+    member.rank == rank and member.clues.size == birds.size
+  }
+
+  proved require every member in birds {
+    every other, relative in birds { trusts_its_eyes(member, member.clues[other], relative, now) }
+  }
+
+  claim if result is some(home) {
+    home.since == now
+      and (every member in birds { is_present(member, home.at) })
+      and any rank in 0..birds.size { all_see(birds, rank, home.at, now) }
+  }
+
+  claim if result is none {
+    every member in birds {
+      member.is_flying() or any relative in birds { not is_present(relative, member.at) }
+    }
+  }
+
   counter = try birds.first_where(member => member.head_count(now) == birds.size)
+  prove all_see(birds, counter.rank, counter.at, now)
   Home { at: counter.at, since: now }
 }
 
