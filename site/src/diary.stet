@@ -1,9 +1,9 @@
-// What one bird knows and is doing, in words. All of it comes from the bird's own clues.
-import ./rules/bird { Bird, Clue, second }
+// What one bird knows and is doing, in words. Like the bird's choices, it's made from just that
+// bird and its home, so it can't tell where a hidden relative has gone.
+import ./rules/bird { Bird, Clue, huddle, second }
 import ./rules/caution
 import ./rules/choice
-import ./rules/family { Family }
-import ./rules/knot
+import ./rules/knot { Home }
 import ./rules/luck
 import ./rules/spot { Spot }
 
@@ -33,21 +33,30 @@ fn name_of(family: Size, rank: Size) -> Text {
   }
 }
 
-pub fn Diary.new(id: Size, covey: Family, rank: Size) -> Diary {
-  (member, now) = (covey.birds[rank], covey.now)
-  var relatives = List<Entry>()
-  for other, clue in member.clues {
-    if other == rank { continue }
-    is_present = covey.home is not none or member.counts_present(clue, now)
-    news = if is_present { "here" } else { describe(clue, member, now) }
-    relatives.push(Entry { name: name_of(id, other), news, is_present })
+pub fn Diary.new(id: Size, member: Bird, home: Home?, now: Int) -> Diary {
+  require member.rank < member.clues.size
+
+  // Each relative has one entry, and is only marked as present while the bird is looking at it.
+  claim result.relatives.size == member.clues.size - 1
+  claim every row, entry in result.relatives {
+    if entry.is_present {
+      member.clues[if row < member.rank { row } else { row + 1 }].is_in_sight(now)
+    }
   }
+
+  relatives = List.filled_by(member.clues.size - 1, row => {
+    other = if row < member.rank { row } else { row + 1 }
+    clue = member.clues[other]
+    is_present = clue.is_in_sight(now) and (home?.at else member.at).is_within(huddle, clue.at)
+    news = if is_present { "here" } else { describe(clue, member, now) }
+    Entry { name: name_of(id, other), news, is_present }
+  })
 
   fox = member.known_fox(now)
   Diary {
     family: id,
-    name: name_of(id, rank),
-    doing: doing(member, covey),
+    name: name_of(id, member.rank),
+    doing: doing(member, home, now),
     count: "{1 + relatives.count(entry => entry.is_present)} of {member.clues.size} together",
     relatives,
     fox: if fox is some(at) { "Fox {meters(member, at)} m off" } else { "Knows of no fox" },
@@ -65,11 +74,11 @@ fn meters(member: Bird, to: Spot) -> Int {
   (member.at.meters() - to.meters()).length().round().to_int_clamped()
 }
 
-fn doing(member: Bird, covey: Family) -> Text {
+fn doing(member: Bird, home: Home?, now: Int) -> Text {
   if member.is_flying() { return "Flying" }
-  if covey.now - member.called_at <= choice.call_time { return "Calling" }
-  match (covey.home, member.act) {
-    (some(home), _) if covey.now - home.since < knot.weaving_time => "Treading the knot"
+  if now - member.called_at <= choice.call_time { return "Calling" }
+  match (home, member.act) {
+    (some(known), _) if now - known.since < knot.weaving_time => "Treading the knot"
     (some(_), _) => "At roost"
     (none, :walk) => "Walking"
     else => "Keeping still"

@@ -48,8 +48,11 @@ pub fn World.new() -> World {
 pub data Status { together: Size, is_fox_wild: Bool, diary: Diary? }
 
 pub fn World.status(self) -> Status {
-  diary = @followed_figure()
-    .map(bird => Diary(bird.family, @field.flock.families[bird.family], bird.rank))
+  diary = @followed_figure().map(bird => {
+    covey = @field.flock.families[bird.family]
+    Diary(bird.family, covey.birds[bird.rank], covey.home, covey.now)
+  })
+
   Status { together: @field.flock.together_count(), is_fox_wild: @field.is_fox_wild(), diary }
 }
 

@@ -86,6 +86,40 @@ test "each request to follow a quail picks a lost bird nearby, from another fami
   }
 }
 
+test "the card and the picture show just the relatives that the followed bird can see" {
+  var world = World(), visited = Set<Size>(), sightings = 0, hidden = 0
+  run(edit world, 30)
+  for _ in 0..30 {
+    world.obey(:follow_quail)
+    run(edit world, 0.5)
+    figure = world.followed_figure() else panic("No bird is followed.")
+    birds = world.field.flock.families[figure.family].birds
+    (watcher, now) = (birds[figure.rank], world.field.tick())
+    page = world.status().diary else panic("It has a diary.")
+    expect page
+      == Diary(figure.family, watcher, world.field.flock.families[figure.family].home, now)
+
+    sight = world.field.fog.sight_from(watcher.at)
+    var shown: List<Size> = [figure.rank]
+    for row, other in birds.filter(other => other.rank != figure.rank) {
+      is_seen =
+        not watcher.is_flying() and not other.is_flying() and watcher.at.is_within(sight, other.at)
+      news = page.relatives[row].news
+      expect (news == "here" or news.starts_with("in sight")) == is_seen
+      if is_seen { shown.push(other.rank) }
+    }
+
+    revealed = world.field.figures.filter(other => world.reveals(other))
+    expect revealed.map(other => (other.family, other.rank))
+      == shown.sorted().map(rank => (figure.family, rank))
+    visited.add(figure.rank)
+    sightings += shown.size - 1
+    hidden += birds.size - shown.size
+  }
+
+  expect visited.size > 2 and sightings > 5 and hidden > 5
+}
+
 // A drag can go far outside the window, so these points run from about -1.3 to 1.3.
 fn input_of(kind: u8, x: i8, y: i8) -> Input {
   point = vec2(F32(x), F32(y)) / 100
