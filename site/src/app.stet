@@ -3,12 +3,18 @@ import browser
 import gpu
 import graphics
 import ./controls
-import ./field/field { step_seconds }
+import ./field/field { Field, step_seconds }
 import ./hud { Hud }
+import ./rules/family { Family }
 import ./scene/scene { Scene }
 import ./sound
 import ./whistles
 import ./world { Status, World }
+
+// Whatever the viewer does, a family only changes in the field's step, whose claims say how.
+claim never uses Family.step except [Field.step]
+claim never uses Family.flush except [Field.step]
+claim never uses Family.new except [Field.new]
 
 var screen: HTMLCanvasElement? = none
 var has_gpu: Bool? = none

@@ -3,6 +3,7 @@ import math { tau }
 import shading { Vec2, direction }
 import ../rules/bird
 import ../rules/fog { Fog }
+import ../rules/history { has_lived, is_only_flushed }
 import ../rules/spot { Spot, meadow_meters }
 import ./calls { Call }
 import ./flock { Flock }
@@ -66,6 +67,17 @@ pub fn Field.tick(self) -> Size { @steps / steps_per_tick }
 pub fn Field.is_fox_wild(self) -> Bool { @time() >= @wild_at }
 
 pub fn Field.step(edit self) {
+  // At each tick, the birds sense the fog that lies on this field and the fox that's in it. Between
+  // ticks, all that can happen to one is to be flushed.
+  claim @steps == old @steps + 1
+  claim every id, covey in @flock.families {
+    if @steps % steps_per_tick == 0 {
+      has_lived((old @flock).families[id], covey, @fog, @fox.as_prowler())
+    } else {
+      is_only_flushed((old @flock).families[id], covey)
+    }
+  }
+
   @steps += 1
   wind.drift(edit @gusts, step_seconds)
   if @fox.step(step_seconds, @time()) { @land_pounce() }
@@ -73,6 +85,11 @@ pub fn Field.step(edit self) {
 }
 
 fn Field.run_tick(edit self) {
+  claim @steps == old @steps
+  claim every id, covey in @flock.families {
+    has_lived((old @flock).families[id], covey, @fog, @fox.as_prowler())
+  }
+
   if @flush_at is some(due) and @time() >= due { @raise_alarm() }
   if @fox.lift() == 0 { @startle(tread_reach) }
   if @tick() % 3 == 0 and @fox.speed > 0.5 {

@@ -4,6 +4,7 @@ import shading { Vec2, direction, vec2 }
 import ../rules/bird { Bird, second }
 import ../rules/family { Family, FamilySize }
 import ../rules/fog { Fog }
+import ../rules/history { has_lived, has_taken_off, is_only_flushed }
 import ../rules/luck
 import ../rules/senses { Prowler }
 import ../rules/spot { Spot, meadow_meters }
@@ -19,6 +20,7 @@ const panic_speed: F32 = 22
 data Alarm { family: Size, due: Int }
 
 pub type Flock { pub readonly families: List<Family>, alarms: List<Alarm> = [], now: Int = 0 }
+  claim @families.size == family_count
 
 // The families begin at roost, spread loosely over the meadow.
 pub fn Flock.new(seed: Int) -> Flock {
@@ -34,41 +36,71 @@ pub fn Flock.new(seed: Int) -> Flock {
 }
 
 pub fn Flock.step(edit self, fog: Fog, fox: Prowler) {
+  claim every id, covey in @families { has_lived((old @families)[id], covey, fog, fox) }
+
   @now += 1
   for alarm in @alarms {
+    invariant @families.size == family_count
+    invariant every id, covey in @families { is_only_flushed((old @families)[id], covey) }
+
     if alarm.due <= @now { scatter(edit @families[alarm.family], _ => true) }
   }
 
   now = @now
   @alarms.retain(alarm => alarm.due > now)
+  spec flushed = @families
   for edit covey in @families { covey.step(fog, fox) }
+  prove every id, covey in @families { has_lived(flushed[id], covey, fog, fox) }
+  prove every id, covey in @families { has_lived((old @families)[id], covey, fog, fox) } by {
+    history.a_flush_teaches_nothing((old @families)[id], flushed[id], covey, fog, fox)
+  }
 }
 
 // Flushes every family, in a wave that spreads from one place.
 pub fn Flock.raise_alarm(edit self, from: Vec2) {
+  claim @families == old @families
+
   @alarms = List.filled_by(@families.size, id => {
     distance = (@families[id].birds[0].at.meters() - from).length()
     Alarm { family: id, due: @now + (distance / panic_speed * F32(second)).to_int_clamped(0, 999) }
   })
 }
 
-// Flushes the birds that are near a place, and returns where each one rose from. A family that's
-// together all goes up at once.
+// Flushes the birds that are near a place, and returns where each one rose from.
 pub fn Flock.startle(edit self, center: Spot, reach: Int) -> List<Vec2> {
+  claim every id, covey in @families { is_only_flushed((old @families)[id], covey) }
+
   var risen = List<Vec2>()
   for edit covey in @families {
     if not covey.birds.any(member => center.is_within(reach, member.at)) { continue }
-    is_together = covey.home is not none
-    risen.append(scatter(edit covey, member => is_together or center.is_within(reach, member.at)))
+    risen.append(scatter(edit covey, member => center.is_within(reach, member.at)))
   }
 
   risen
 }
 
+// A family that's together all goes up at once.
 fn scatter(edit covey: Family, is_frightened: fn(Bird) -> Bool) -> ignorable List<Vec2> {
-  frightened = covey.birds.filter(member => not member.is_flying() and is_frightened(member))
-  for member in frightened { covey.flush(member.rank, landing_place(member, covey.now)) }
-  frightened.map(member => member.at.meters())
+  claim is_only_flushed(old covey, covey)
+
+  is_together = covey.home is not none
+  var risen = List<Vec2>()
+  for rank in 0..covey.birds.size {
+    invariant covey.birds.size == old covey.birds.size and covey.now == old covey.now
+    invariant is_together or covey.home is none
+    invariant every other, relative in covey.birds {
+      earlier = (old covey).birds[other]
+      (other < rank and has_taken_off(earlier, relative, covey.now))
+        or (relative == earlier and not (other < rank and is_together))
+    }
+
+    member = covey.birds[rank]
+    if member.is_flying() or not (is_together or is_frightened(member)) { continue }
+    risen.push(member.at.meters())
+    covey.flush(rank, landing_place(member, covey.now))
+  }
+
+  risen
 }
 
 // A bird flies off in any direction, except that it turns back from the meadow's edge.

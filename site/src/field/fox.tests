@@ -39,6 +39,14 @@ test "a creeping fox is silent, and a running one is heard from afar" {
   expect fox.as_prowler().noise > 14 * meter
 }
 
+test "the birds are told where the fox really is" {
+  var fox = Fox(vec2(50, 20))
+  expect fox.as_prowler().at == Spot { x: 5000, y: 2000 }
+  fox.plan = :walk(vec2(90, 70), sprint)
+  run(edit fox, 3)
+  expect fox.at().x > 55 and (fox.as_prowler().at.meters() - fox.at()).length() < 0.01
+}
+
 test "it can't leave the meadow" {
   var fox = Fox(vec2(5, 5))
   fox.plan = :walk(vec2(-50, -50), sprint)

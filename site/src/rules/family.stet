@@ -44,10 +44,34 @@ pub fn Family.new(size: FamilySize, at: Spot, seed: Int) -> Family {
   Family { birds, home: Home { at, since: -60 * second } }
 }
 
+// One tick has passed, and each bird knows of its relatives and of the fox just what it has seen or
+// heard in this fog, or else what it knew before.
+pub spec fn has_sensed(before: Family, after: Family, fog: Fog, fox: Prowler) -> Bool {
+  after.birds.size == before.birds.size
+    and after.now == before.now + 1
+    and every rank, member in after.birds {
+      (earlier, sight) = (before.birds[rank], fog.sight_from(member.at))
+      senses.is_honest_news_of_fox(earlier.fox, member, fox, sight, after.now)
+        and every other, relative in after.birds {
+          senses.is_honest_news(
+            earlier.clues[other],
+            member.clues[other],
+            member,
+            relative,
+            sight,
+            after.now,
+          )
+        }
+    }
+}
+
 // All that a tick does to a bird, apart from the news that it brings.
 pub spec fn does_as_it_chose(before: Bird, after: Bird, home: Home?, now: Int) -> Bool {
   done = Bird { ..after, clues: before.clues, fox: before.fox }
-  if before.act is :fly(flight) { return done == fly_on(before, flight, now + 1) }
+  if before.act is :fly(flight) {
+    return after.is_flying() == (now + 1 < flight.lands) and done == fly_on(before, flight, now + 1)
+  }
+
   match choice.choose(before, home, now) {
     :call => done == Bird { ..before, act: :call, called_at: now }
     :answer => done == Bird { ..before, act: :answer, called_at: now }
@@ -68,32 +92,7 @@ spec fn all_see(birds: [Bird], rank: Int, at: Spot, now: Int) -> Bool {
 
 // One tick: each bird acts on what it knew, then looks and listens, and then counts heads.
 pub fn Family.step(edit self, fog: Fog, fox: Prowler) {
-  claim @birds.size == old @birds.size and @now == old @now + 1
-
-  // A bird knows a relative's position only from its last sighting or call.
-  claim every rank, member in @birds {
-    every other, relative in @birds {
-      senses.is_honest_news(
-        (old @birds)[rank].clues[other],
-        member.clues[other],
-        member,
-        relative,
-        fog.sight_from(member.at),
-        @now,
-      )
-    }
-  }
-
-  // It knows of the fox in the same way.
-  claim every rank, member in @birds {
-    senses.is_honest_news_of_fox(
-      (old @birds)[rank].fox,
-      member,
-      fox,
-      fog.sight_from(member.at),
-      @now,
-    )
-  }
+  claim has_sensed(old self, self, fog, fox)
 
   // A bird does what it chose, and it chooses without being shown any other bird.
   claim every rank, member in old @birds {
@@ -207,8 +206,8 @@ fn call_the_roll(birds: [Bird], now: Int) -> Home? {
 // Sends a bird into the air. It tells nobody where it's going, and the family has to search again.
 pub fn Family.flush(edit self, rank: Size, to: Spot) {
   require rank < @birds.size
-  claim @birds.size == old @birds.size and @home is none and @birds[rank].is_flying()
-  claim @now == old @now
+  claim @birds.size == old @birds.size and @now == old @now and @home is none
+  claim @birds[rank].act is :fly(flight) and flight.lands >= @now + second
   claim every other, member in old @birds {
     @birds[other] == if other == rank { Bird { ..member, act: @birds[rank].act } } else { member }
   }
