@@ -72,17 +72,31 @@ test "a reunion lights up the family's footprints, and ties them in a knot" {
     trail.knot is some(tie)
       and tie.left is none
       and tie.tied > 0
-      and 10 < seen.twin.field.time() - tie.tied < 20
+      and 12 < seen.twin.field.time() - tie.tied < 20
       and seen.shows(tie.at, 6)
+      and seen.is_quiet(tie.at)
+      and seen.is_open(tie.at)
   }))
 
   trails = view.twin.field.trails
   tie = trails[family].knot else panic("It has a knot.")
 
-  strands = List.filled_by(20, k => tie.at + knot.strand(k % tie.strands, tie.strands, F32(k) / 20))
-  expect strands.count(
-    at => view.stands_out(at, tie.at + (at - tie.at).normalize_or_zero() * 2.8, family)
-  ) > 14
+  // The whole knot glows, so a strand has to stand out from the gap beside it. A bird that stands
+  // on either would hide it.
+  braid = List.filled_by(600, k => tie.at + knot.strand(k % tie.strands, tie.strands, F32(k) / 600))
+  pairs = braid.filter_map(at => {
+    gap = try [F32(0.3), F32(-0.3)]
+      .map(off => at + (at - tie.at).normalize_or_zero() * off)
+      .first_where(place => braid.all(cord => (cord - place).length() > 0.22))
+    if view.is_bare(at) and view.is_bare(gap) and view.is_open(at) { (at, gap) } else { none }
+  })
+
+  spread = List.filled_by(20, k => pairs[k * pairs.size / 20])
+  expect spread.count(((at, gap)) => {
+    // A strand may be lighter or darker than the fog.
+    change = (view.color_at(at) - view.color_at(gap)).map(channel => channel.abs())
+    likeness(view.color_at(at), family) > 0.8 and change.r + change.g + change.b > 30
+  }) > 16
 
   strides = trails[family].strides.filter(
     stride => view.shows(stride.to) and (stride.to - tie.at).length() > 3

@@ -3,6 +3,8 @@
 import shading { Rgb, Vec2, vec2 }
 import test_tabs { BrowserTab, css, open_blank_tab, wait }
 import ./field/field
+import ./field/trails
+import ./scene/ink
 import ./scene/light
 import ./world { World }
 
@@ -110,6 +112,42 @@ pub fn Viewing.is_bare(self, place: Vec2) -> Bool {
   @twin.field.figures.all(figure => (figure.before.at - place).length() > 0.7)
 }
 
+// Whether the fox, the feathers and the birds in the air are all too far off to be drawn on a
+// place. Those go over everything else.
+pub fn Viewing.is_open(self, place: Vec2) -> Bool {
+  meadow = @twin.field
+  meadow.fox.spine.all(joint => (joint - place).length() > 2)
+    and meadow.frights.all(fright => (fright.at - place).length() > 6.5)
+    and meadow.figures.all(figure => {
+      figure.before.lift + figure.after.lift == 0 or (figure.before.at - place).length() > 3.5
+    })
+}
+
+// Whether no knot glows on a place.
+fn Viewing.is_unlit(self, place: Vec2) -> Bool {
+  @twin.field.trails.filter_map(trail => trail.knot).all(tie => {
+    is_gone = tie.left is some(left) and @twin.field.time() - left > trails.unraveling_time
+    is_gone or (tie.at - place).length() > 5
+  })
+}
+
+// Whether no footprint lies on a place.
+fn Viewing.is_untrodden(self, place: Vec2) -> Bool {
+  @twin.field.trails.all(trail => {
+    trail.strides.all(stride => ink.taper(place, stride.from, stride.to, 0.25, 0.25) > 0)
+  })
+}
+
+// Whether a place is in the window, and has nothing on it but fog.
+pub fn Viewing.shows_only_fog(self, place: Vec2) -> Bool {
+  @shows(place)
+    and @is_quiet(place)
+    and @is_open(place)
+    and @is_unlit(place)
+    and @is_bare(place)
+    and @is_untrodden(place)
+}
+
 // The color that's drawn at a place in the meadow. Its channels are sRGB, from 0 to 255.
 pub fn Viewing.color_at(self, place: Vec2) -> Rgb {
   pixel = @pixel_of(place)
@@ -133,8 +171,20 @@ pub fn likeness(color: Rgb, family: Size) -> F32 {
   chroma(color).normalize_or_zero().dot(hue_of(family))
 }
 
-// Whether a color has more of a family's in it than any fog has.
-pub fn is_vivid(color: Rgb, family: Size) -> Bool { chroma(color).dot(hue_of(family)) > 70 }
+// How much paint has to be laid over one color to give another, from 0 to 1, or none if no amount
+// of it would. The paint is an amount of light, as in a shader.
+pub fn coverage(seen: Rgb, under: Rgb, paint: Rgb) -> F32? {
+  (change, full) = (light_of(seen) - light_of(under), paint - light_of(under))
+  amount = dot(change, full) / dot(full, full)
+  alignment = dot(change, full) / (dot(change, change) * dot(full, full)).sqrt()
+  if alignment > 0.9 { amount } else { none }
+}
+
+fn light_of(color: Rgb) -> Rgb {
+  color.map(channel => ((channel / 255 + 0.055) / 1.055).pow(2.4))
+}
+
+fn dot(a: Rgb, b: Rgb) -> F32 { a.r * b.r + a.g * b.g + a.b * b.b }
 
 fn hue_of(family: Size) -> Vec2 {
   chroma(light.family_color(family).to_srgb()).normalize_or_zero()
