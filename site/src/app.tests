@@ -38,7 +38,12 @@ test "a call is a ring in its family's color, and uncovers the caller and the me
   view.pass(8s)
   for _ in 0..2 {
     call = view.pass_until(seen => seen.twin.field.calls.first_where(call => {
-      0.8 < seen.twin.field.time() - call.time < 1.25 and seen.shows(call.at, 5)
+      is_alone =
+        seen.twin.field.calls.all(other => other == call or (other.at - call.at).length() > 9)
+      0.8 < seen.twin.field.time() - call.time < 1.25
+        and seen.shows(call.at, 5)
+        and is_alone
+        and circle(call.at, 2.5).all(at => seen.is_open(at))
     }))
 
     age = view.twin.field.time() - call.time
@@ -59,6 +64,7 @@ test "away from the calls there's only fog, and the birds in it are shadows" {
     .filter(
       at => view.shows(at) and view.is_quiet(at) and (at - view.twin.field.fox.at()).length() > 5
     )
+    .filter(at => view.is_open(at) and view.is_open(at + 1.2))
   expect hidden.size > 10
   expect hidden.all(at => is_fog(view.color_at(at)) and is_fog(view.color_at(at + 1.2)))
   expect hidden.count(at => view.color_at(at).g < view.color_at(at + 0.7).g - 5)
@@ -190,7 +196,7 @@ test "the fog is paler where it lies thicker" {
   view.pass(9s)
   places = List
     .filled_by(800, k => vec2(F32(k % 40) * 5.5 + 10, F32(k / 40) * 6.5 + 15))
-    .filter(at => view.shows(at) and view.is_quiet(at))
+    .filter(at => view.shows(at) and view.is_quiet(at) and view.is_open(at))
     .sorted_by(at => view.twin.field.fog.thickness_at(spot.Spot.from_meters(at)))
   (thin, thick) = (places[..30], places[places.size - 30..])
   expect thick.sum(at => view.color_at(at).r) > thin.sum(at => view.color_at(at).r) + 30 * 10

@@ -7,13 +7,25 @@ with test_tabs
 // By now the birds have landed, and none hides the fox.
 const until_landing = 8s
 
+// Left alone, the fox would go wherever the birds called. Letting go of a key makes it stand.
+fn with_fox_waiting() -> Viewing {
+  var view = Viewing()
+  view.skip(250ms)
+  view.tab.key_down("right")
+  view.tab.key_up("right")
+  view.twin.obey(:steer(vec2(1, 0), false))
+  view.twin.obey(:steer(vec2(0, 0), false))
+  view.skip(until_landing)
+  view
+}
+
 test "holding leads the fox, and a quick click makes it pounce" {
   set_time_limit(5m)
-  var view = Viewing()
-  view.skip(until_landing)
+  var view = with_fox_waiting()
+  start = view.twin.field.fox.at()
   view.hold(vec2(0.25, 0.25))
-  view.pass(2s)
-  expect view.twin.field.fox.at().x < 112 and view.shows_fox()
+  view.pass_to_fox(2s)
+  expect view.twin.field.fox.at().x < start.x - 8 and view.shows_fox()
 
   view.let_go()
   view.tap(view.twin.field.fox.at() + vec2(0, 12))
@@ -23,17 +35,17 @@ test "holding leads the fox, and a quick click makes it pounce" {
 
 test "the arrow keys steer the fox until they're let go" {
   set_time_limit(5m)
-  var view = Viewing()
-  view.skip(until_landing)
+  var view = with_fox_waiting()
+  start = view.twin.field.fox.at()
   view.tab.key_down("down")
   view.tab.key_down("left")
   view.twin.obey(:steer(vec2(-1, 1), false))
-  view.pass(2s)
-  expect view.twin.field.fox.at().y > 85 and view.shows_fox()
+  view.pass_to_fox(2s)
+  expect view.twin.field.fox.at().y > start.y + 5 and view.shows_fox()
 
   view.tab.key_up("down")
   view.twin.obey(:steer(vec2(-1, 0), false))
-  view.pass(2s)
+  view.pass_to_fox(2s)
   expect view.shows_fox()
 }
 
@@ -78,8 +90,8 @@ test "a pinch zooms, and doesn't make the fox pounce" {
 // The fog's colors along a row, after the pointer has gone from `start` to the same place each
 // time.
 fn fog_after_drag(start: F32) -> List<shading.Rgb> {
-  var view = Viewing()
-  view.skip(until_landing)
+  var view = with_fox_waiting()
+  places = List.filled_by(20, k => view.twin.camera.place_under(vec2(0.25, 0.2)) + vec2(F32(k), 0))
   for k in 0..=5 {
     view.hold(vec2(shading.mix(start, 0.6, F32(k) / 5), 0.2), is_drag: k > 0)
     view.skip(100ms)
@@ -87,11 +99,16 @@ fn fog_after_drag(start: F32) -> List<shading.Rgb> {
 
   view.let_go()
   view.pass(1s)
-  places = List.filled_by(20, k => vec2(104 + F32(k), 68))
   colors = places.map(at => view.color_at(at))
 
   // However it's rolled, the fog only clears for a call.
-  expect places.all(at => is_fog(view.color_at(at)) or not view.is_quiet(at))
+  expect places.all(
+    at => is_fog(view.color_at(at)) or not view.is_quiet(at) or not view.is_open(at)
+  )
+
+  // If the page had missed the drag, its view would have gone elsewhere and changed every color.
+  view.pass_to_fox(500ms)
+  expect view.shows_fox()
   view.tab.close()
   colors
 }

@@ -4,6 +4,7 @@ import shading { Rgb, Vec2, vec2 }
 import test_tabs { BrowserTab, css, open_blank_tab, wait }
 import ./field/field
 import ./field/trails
+import ./scene/feathers
 import ./scene/ink
 import ./scene/light
 import ./world { World }
@@ -79,13 +80,28 @@ pub fn Viewing.tap(edit self, place: Vec2) {
   @twin.obey(:tap(point))
 }
 
-// Whether the page has drawn the fox's body where its twin is, wherever no bird flies over it.
+// Whether the page has drawn the fox's body where its twin is, wherever nothing flies over it.
 pub fn Viewing.shows_fox(self) -> Bool {
-  flying = @twin.field.figures.filter(figure => figure.before.lift > 0)
-  open = @twin.field.fox.spine[..3].filter(
-    at => flying.all(bird => (bird.before.at - at).length() > 2.4)
-  )
+  open = @uncovered_fur()
   not open.is_empty() and open.all(at => is_fur(@color_at(at)))
+}
+
+// Lets time pass, and then some more if the birds that the fox has flushed still hide it.
+pub fn Viewing.pass_to_fox(edit self, time: Duration) {
+  @skip(time - 500ms)
+  _ = @pass_until(seen => seen.uncovered_fur().first())
+}
+
+fn Viewing.uncovered_fur(self) -> List<Vec2> {
+  meadow = @twin.field
+  flying = meadow.figures.filter(figure => figure.before.lift > 0)
+  down = meadow.frights.flat_map(
+    fright => List.filled_by(4, k => feathers.feather(fright, k, meadow.time()))
+  )
+  meadow.fox.spine[..3].filter(at => {
+    flying.all(bird => (bird.before.at - at).length() > 2.4)
+      and down.all(feather => (feather.at - at).length() > 0.5)
+  })
 }
 
 pub fn is_fur(color: Rgb) -> Bool { color.r > 180 and color.g < 150 and color.b < 90 }
