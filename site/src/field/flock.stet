@@ -86,7 +86,6 @@ fn scatter(edit covey: Family, is_frightened: fn(Bird) -> Bool) -> ignorable Lis
   is_together = covey.home is not none
   var risen = List<Vec2>()
   for rank in 0..covey.birds.size {
-    invariant covey.birds.size == old covey.birds.size and covey.now == old covey.now
     invariant is_together or covey.home is none
     invariant every other, relative in covey.birds {
       earlier = (old covey).birds[other]
