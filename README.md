@@ -22,36 +22,58 @@ You are the fox. Left alone, it hunts by ear, and flushes the field again once t
 
 ## The rules
 
-These are proved, in site/src/rules:
+These are proved. The claims are in site/src/rules, where promises.stet puts them most plainly.
 
 - **A bird knows a relative's position only from its last sighting or call.** At each tick, a
   relative within sight is placed exactly. One that calls within 40 m is placed roughly: the guess
   is off, across and down, by at most an eighth of the two distances added up. Otherwise the bird's
   memory of it doesn't change. Birds in the air don't sense their family and aren't seen by it, and
-  a flush tells nobody anything.
+  a flush changes no bird's memory.
+- **A bird steers only by what it knows.** It does what it chose, except that it keeps still sooner
+  than stray from its family's meeting place. It does the same wherever its relatives and the fox
+  really are. That meeting place gives nothing away, since each bird is looking at it when the
+  search ends, and it never moves afterward.
 - **A family stops searching only when every member is present, each counted once.** Whenever it
   isn't searching, each of its birds is on the ground and within 2.5 m of the meeting place. A bird
   has exactly one memory for each member. No family is still searching after a tick that ends with
   all of it around one bird, and none gains or loses a bird.
-- **A nearer known fox never makes a bird more willing to call.** If a bird would call or answer,
-  then with all else the same it also would if it believed the fox farther off, or knew of none. It
-  never calls when it believes the fox to be within 6 m.
+- **A nearer known fox never makes a bird more willing to call.** If a bird calls or answers at a
+  tick, then with all else the same it also does if it believes the fox farther off, or knows of
+  none. It never calls when it believes the fox to be within 6 m. It goes by what it knew as the
+  tick began, so it may call at the very tick when it first notices the fox.
+- **A bird knows of the fox only by sight or by ear.** It sees the fox half as far again as it sees
+  a quail, and places it roughly from as far as its footsteps carry. It forgets after ten seconds,
+  however near the fox was.
 - **Fog is only moved.** Its total never changes, and no part of the meadow has less than a quarter
-  of the usual amount.
+  of the usual amount. A bird's sight depends on the fog where it stands, and is from 3 to 7 m.
+  Thicker fog never lengthens it.
+- **The field keeps these rules for all 240 families** (field/field.stet). At each tick, the birds
+  sense the field's own fog and the place and noise that its fox reports, and each one on the ground
+  has done what it chose. All else that can happen to a bird is to be flushed, and a family that's
+  together goes up as one. The compiler checks that the page changes a family by no other route.
+- **A followed bird's card only marks a relative as present while the bird can see it.** The card is
+  made from just that bird and its meeting place (diary.stet).
 
-The proofs are about calls that return, and don't rule out a panic.
+The proofs are about calls that return, and don't rule out a panic. They take the sum for a distance
+and a bird's path through the air as the code gives them. No rule rests on a check at run time,
+though an index or a number's range may be checked then.
 
 These are only tested:
 
-- Birds do call, and families do find each other. With no fox about, most are together within a
-  minute and a half of a flush, and all 240 within six minutes.
-- A bird steers only by what it knows. The code that chooses is given no other bird, and a test
-  moves a hidden relative and sees that nothing changes.
-- How a bird notices and forgets the fox, how far it sees in a given fog, and how the fox and the
-  wind move.
+- Birds do call, choose sensible ways to walk, and find each other. With no fox about, most families
+  are together within a minute and a half of a flush, and all 240 within six minutes.
+- The fox reports where it really is, and is heard when it runs but not when it creeps.
+- Which birds are flushed. The proofs would allow any bird to be sent into the air, where it's
+  silent. Tests see that the fox flushes those that it treads or pounces on, and that running past
+  flushes no others.
+- Each call makes one ring, where its caller stands, and the wild fox goes by those.
+- The card is the followed bird's own, and its words and the marks on the meadow match what that
+  bird knows.
+- Just how far a bird sees in a given fog, and how the fox and the wind move.
 - The picture, including that only calls clear it. Tests run a twin of the world beside the page,
   and look where it says to for birds, rings, grass, flowers, fog, footprints, knots, feathers, the
-  fox and a followed bird's marks. They read the page's text too.
+  fox and a followed bird's marks. They pick places that nothing else is drawn over, so as not to
+  depend on where the birds happen to go. They read the page's text too.
 
 The tests' GPU is drawn in software, so the frame rate on a real one hasn't been measured. The sound
 is tested to play without a fault, but nobody has listened to it.
@@ -61,7 +83,9 @@ is tested to play without a fault, but nobody has listened to it.
 The brief leaves these open.
 
 - The fox never catches a bird, since that bird's family could then never stop searching.
-- Once one bird counts the whole family beside it, all of them stop searching and know the place.
+- Once one bird counts the whole family beside it, all of them stop searching. That the search is
+  over is the one thing that a bird learns without seeing or hearing it. In thick fog it may not see
+  a relative on the far side of the knot, and its card then says when it last did.
 - A bird forgets the fox ten seconds after it last saw or heard it.
 - The young go to their elders, who mostly wait. Families at roost still murmur now and then.
 - Shadows of birds, footprints and knots show faintly through the fog, though the meadow is hidden.
