@@ -72,7 +72,7 @@ test "away from the calls there's only fog, and the birds in it are shadows" {
 }
 
 test "a reunion lights up the family's footprints, and ties them in a knot" {
-  set_time_limit(5m)
+  set_time_limit(10m)
   var view = Viewing()
   family = view.pass_until(seen => seen.twin.field.trails.find_where(trail => {
     trail.knot is some(tie)

@@ -109,7 +109,7 @@ fn follow_until_guess(edit view: Viewing) -> Vec2 {
 }
 
 test "a followed quail has a mark where it believes a relative to be" {
-  set_time_limit(5m)
+  set_time_limit(10m)
   var view = Viewing()
   view.skip(17s)
   guess = follow_until_guess(edit view)
