@@ -1,3 +1,5 @@
+import ./senses { Prowler }
+
 const here = Spot { x: 5000, y: 5000 }
 const long_ago = Clue { at: here, when: 0, sense: :seen }
 
@@ -67,4 +69,18 @@ test "a bird with no news waits, and later casts about" {
   })
 
   expect walks[0] == 0 and walks[1] > 40
+}
+
+test "a bird that hears the fox doesn't save its calls for when it guesses the fox nearer" {
+  fox = Prowler { at: Spot { x: 6300, y: 5000 }, noise: 1600 }
+  var when_nearer = 0, when_farther = 0
+  for now in 1000..61_000 {
+    asked = pair_member(1, heard_at(7000, now - 12), now)
+    member = Bird { ..asked, fox: senses.news_of_fox(fox, asked, 550, now) }
+    guess = member.known_fox(now) else panic("It hears the fox.")
+    if choose(member, none, now) != :answer { continue }
+    if here.is_within(1300, guess) { when_nearer += 1 } else { when_farther += 1 }
+  }
+
+  expect 100 < when_nearer < when_farther
 }
