@@ -1,3 +1,5 @@
+import math
+import shading
 import ./spot { meter }
 
 const nest = Spot { x: 100 * meter, y: 80 * meter }
@@ -115,4 +117,29 @@ test "a bird calls as usual when it hears a distant fox, and never when it sees 
   expect usual.size > 3
   expect calls_with_fox(each(25, 50) * meter) == usual
   expect calls_with_fox(5 * meter).is_empty()
+}
+
+// The proofs compare two beliefs under one roll of the dice, so they can't tell if the dice favor
+// one of them. By ear the fox is misplaced afresh at each tick, and about half of the guesses are
+// too near. Those should get less than half of the calls.
+test "wherever the fox is heard, birds call no more often when they believe it nearer" {
+  set_time_limit(2m)
+  bearing = each(0..8)
+  offset = shading.direction(F32(bearing) * math.tau / 8) * 13
+  fox = Prowler { at: Spot.from_meters(nest.meters() + offset), noise: 16 * meter }
+  var family = Family(largest, nest, bearing), calls = 0, when_nearer = 0
+  mist = Fog()
+  for _ in 0..2000 * second {
+    before = copy family
+    family.step(mist, fox)
+    for rank, member in before.birds {
+      if not family.birds[rank].is_calling() { continue }
+      guess = member.known_fox(before.now) else continue
+      calls += 1
+      if member.at.distance_squared(guess) < member.at.distance_squared(fox.at) { when_nearer += 1 }
+    }
+  }
+
+  // Fair dice stay within three standard deviations.
+  expect calls > 60 and F64(when_nearer) < F64(calls) / 2.0 + 1.5 * F64(calls).sqrt()
 }
