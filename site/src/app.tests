@@ -64,7 +64,7 @@ test "away from the calls there's only fog, and the birds in it are shadows" {
     .filter(
       at => view.shows(at) and view.is_quiet(at) and (at - view.twin.field.fox.at()).length() > 5
     )
-    .filter(at => view.is_open(at) and view.is_open(at + 1.2))
+    .filter(at => [at, at + 1.2].all(place => view.is_open(place) and view.is_unlit(place)))
   expect hidden.size > 10
   expect hidden.all(at => is_fog(view.color_at(at)) and is_fog(view.color_at(at + 1.2)))
   expect hidden.count(at => view.color_at(at).g < view.color_at(at + 0.7).g - 5)

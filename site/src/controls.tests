@@ -49,6 +49,14 @@ test "the arrow keys steer the fox until they're let go" {
   expect view.shows_fox()
 }
 
+// Lets time pass, and then some more if anything is over the fox's tail.
+fn pass_to_tail(edit view: Viewing, time: Duration) {
+  view.skip(time - 500ms)
+  _ = view.pass_until(
+    seen => seen.twin.field.fox.spine[4..5].first_where(at => seen.is_uncovered(at))
+  )
+}
+
 // The fox's tail is in the right place, and the fox ends where its nose should.
 fn shows_fox_to_scale(view: Viewing) -> Bool {
   hunter = view.twin.field.fox
@@ -61,7 +69,7 @@ test "the wheel and the keys zoom" {
   var view = Viewing()
   view.tab.scroll_by(css("canvas"), 0.0, -300.0)
   view.twin.obey(:zoom(F32(gestures.wheel(PointerEvent { dy: -300.0 }, always_zooms: true).scale)))
-  view.pass(until_landing)
+  pass_to_tail(edit view, until_landing)
   expect view.twin.camera.view().size.x < 50 and shows_fox_to_scale(view)
 
   for key in ["-", "-", "-", "+", "="] {
@@ -69,7 +77,7 @@ test "the wheel and the keys zoom" {
     view.twin.obey(:zoom(if key == "-" { 1 / 1.5 } else { 1.5 }))
   }
 
-  view.pass(1s)
+  pass_to_tail(edit view, 1s)
   expect shows_fox_to_scale(view)
 }
 
@@ -83,7 +91,7 @@ test "a pinch zooms, and doesn't make the fox pounce" {
   view.tab.finger_up(finger: 2)
   view.tab.finger_up()
   view.twin.obey(:zoom(2))
-  view.pass(2s)
+  pass_to_tail(edit view, 2s)
   expect shows_fox_to_scale(view)
 }
 

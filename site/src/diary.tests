@@ -61,7 +61,12 @@ test "at home, a relative that the fog hides isn't said to be here" {
     diary = diary_of(covey, 0)
     in_sight = covey.birds[1..].map(other => other.at.is_within(300, covey.birds[0].at))
     expect diary.relatives.map(entry => entry.news == "here") == in_sight
-    expect diary.relatives.all(entry => entry.is_present or entry.news.starts_with("seen "))
+    for row, entry in diary.relatives {
+      sense = covey.birds[0].clues[row + 1].sense
+      expect entry.is_present
+        or entry.news.starts_with(if sense == :seen { "seen " } else { "heard " })
+    }
+
     expect diary.count == "{1 + in_sight.count(is_seen => is_seen)} of 6 together"
     if in_sight.has(false) { hidden += 1 }
   }

@@ -93,15 +93,18 @@ pub fn Viewing.pass_to_fox(edit self, time: Duration) {
 }
 
 fn Viewing.uncovered_fur(self) -> List<Vec2> {
+  @twin.field.fox.spine[..3].filter(at => @is_uncovered(at))
+}
+
+// Whether no feather or flying bird is over a place. Only those can hide the fox.
+pub fn Viewing.is_uncovered(self, place: Vec2) -> Bool {
   meadow = @twin.field
   flying = meadow.figures.filter(figure => figure.before.lift > 0)
   down = meadow.frights.flat_map(
     fright => List.filled_by(4, k => feathers.feather(fright, k, meadow.time()))
   )
-  meadow.fox.spine[..3].filter(at => {
-    flying.all(bird => (bird.before.at - at).length() > 2.4)
-      and down.all(feather => (feather.at - at).length() > 0.5)
-  })
+  flying.all(bird => (bird.before.at - place).length() > 2.4)
+    and down.all(feather => (feather.at - place).length() > 0.5)
 }
 
 pub fn is_fur(color: Rgb) -> Bool { color.r > 180 and color.g < 150 and color.b < 90 }
@@ -140,7 +143,7 @@ pub fn Viewing.is_open(self, place: Vec2) -> Bool {
 }
 
 // Whether no knot glows on a place.
-fn Viewing.is_unlit(self, place: Vec2) -> Bool {
+pub fn Viewing.is_unlit(self, place: Vec2) -> Bool {
   @twin.field.trails.filter_map(trail => trail.knot).all(tie => {
     is_gone = tie.left is some(left) and @twin.field.time() - left > trails.unraveling_time
     is_gone or (tie.at - place).length() > 5

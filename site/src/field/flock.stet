@@ -27,9 +27,9 @@ pub fn Flock.new(seed: Int) -> Flock {
   families = List.filled_by(family_count, id => {
     own_seed = seed * family_count + id
     plot = vec2(F32(id % columns), F32(id / columns))
-    jitter = vec2(luck.fraction(own_seed, 1), luck.fraction(own_seed, 2)) * 0.6 + 0.2
-    at = (plot + jitter) / vec2(F32(columns), F32(rows)) * meadow_meters
-    Family(FamilySize(4 + luck.roll(own_seed, 3) % 5), Spot.from_meters(at), own_seed)
+    jitter = vec2(luck.fraction(:nest_across, own_seed), luck.fraction(:nest_down, own_seed))
+    at = (plot + jitter * 0.6 + 0.2) / vec2(F32(columns), F32(rows)) * meadow_meters
+    Family(FamilySize(4 + luck.roll(:family_size, own_seed) % 5), Spot.from_meters(at), own_seed)
   })
 
   Flock { families }
@@ -104,8 +104,9 @@ fn scatter(edit covey: Family, is_frightened: fn(Bird) -> Bool) -> ignorable Lis
 
 // A bird flies off in any direction, except that it turns back from the meadow's edge.
 fn landing_place(member: Bird, now: Int) -> Spot {
-  distance = 9 + luck.fraction(member.quirk, -now - 1) * 20
-  aim = member.at.meters() + direction(luck.fraction(-member.quirk - 1, now) * tau) * distance
+  distance = 9 + luck.fraction(:flight_distance, member.quirk, now) * 20
+  heading = direction(luck.fraction(:flight_heading, member.quirk, now) * tau)
+  aim = member.at.meters() + heading * distance
   Spot.from_meters(vec2(rebound(aim.x, meadow_meters.x), rebound(aim.y, meadow_meters.y)))
 }
 

@@ -29,7 +29,7 @@ pub fn figures(flock: Flock) -> List<Figure> {
     for member in covey.birds {
       pose = Pose {
         at: member.at.meters(),
-        facing: direction(luck.fraction(member.quirk, 0) * tau),
+        facing: direction(luck.fraction(:first_facing, member.quirk) * tau),
       }
 
       all.push(Figure { family: id, rank: member.rank, before: pose, after: pose })

@@ -19,7 +19,7 @@ pub const call_time = second
 pub fn choose(bird: Bird, home: Home?, now: Int) -> Choice {
   is_asked = home is none and has_been_asked(bird, now)
   chance = caution.willingness(urge(bird, home, is_asked, now), bird.at, bird.known_fox(now))
-  if luck.roll(bird.quirk, now) < chance {
+  if luck.roll(:call, bird.quirk, now) < chance {
     return if is_asked { :answer } else { :call }
   }
 
@@ -84,6 +84,6 @@ fn next_step(bird: Bird, home: Home?, now: Int) -> Spot? {
 
 // A quail weaves between the tussocks, and only goes straight for the last few steps.
 fn meander(bird: Bird, distance: F32, now: Int) -> Vec2 {
-  phase = F32(now.floor_mod(10_000)) * 0.1 + luck.fraction(bird.quirk, 0) * 60
+  phase = F32(now.floor_mod(10_000)) * 0.1 + luck.fraction(:meander, bird.quirk) * 60
   direction((sin(phase * 1.3) * 0.5 + sin(phase * 0.47) * 0.4) * saturate(distance / 3 - 0.7))
 }

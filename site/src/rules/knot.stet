@@ -29,7 +29,7 @@ pub fn Home.goal(self, bird: Bird, now: Int) -> Vec2 {
     return @at.meters() + strand(bird.rank, size, F32(age) / F32(weaving_time))
   }
 
-  whim = luck.fraction(bird.quirk, (now +% bird.quirk) / (5 * second))
+  whim = luck.fraction(:feeding, bird.quirk, (now +% bird.quirk) / (5 * second))
   place = direction(F32(bird.rank + 3) * tau / F32(size))
   if whim > 0.15 { return @at.meters() + place * roost_radius }
   @at.meters() + place.rotate(direction(whim * 8 - 0.6)) * (radius + 0.3)

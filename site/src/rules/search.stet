@@ -30,7 +30,7 @@ pub fn goal(bird: Bird, now: Int) -> Vec2? {
 
 // A bird that has just landed lies low for a while, and some lie low for longer than others.
 pub fn is_shaken(bird: Bird, now: Int) -> Bool {
-  now - bird.landed_at < second + luck.roll(bird.quirk, bird.landed_at) % (7 * second)
+  now - bird.landed_at < second + luck.roll(:lying_low, bird.quirk, bird.landed_at) % (7 * second)
 }
 
 fn elders(bird: Bird) -> [Clue] { bird.clues[..bird.rank] }
@@ -59,5 +59,6 @@ fn cast_about(bird: Bird, now: Int) -> Vec2? {
   if silence < (if bird.rank == 0 { 3 * patience } else { patience }) or is_resting { return none }
 
   radius = min(F32(silence) / F32(6 * second), 25)
-  sought.at.meters() + direction(luck.fraction(bird.quirk, silence / patience) * tau) * radius
+  bearing = luck.fraction(:casting_about, bird.quirk, silence / patience) * tau
+  sought.at.meters() + direction(bearing) * radius
 }

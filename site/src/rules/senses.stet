@@ -88,8 +88,8 @@ fn place_by_ear(voice: Spot, ear: Spot, seed: Int, now: Int) -> Spot {
   claim is_fair_guess(result, ear, voice)
 
   blur = ((voice.x - ear.x).abs() + (voice.y - ear.y).abs()) / vagueness
-  across = luck.roll(seed, now) % (2 * blur + 1) - blur
-  down = luck.roll(seed +% 1, now) % (2 * blur + 1) - blur
+  across = luck.roll(:ear_across, seed, now) % (2 * blur + 1) - blur
+  down = luck.roll(:ear_down, seed, now) % (2 * blur + 1) - blur
   Spot.nearest(voice.x + across, voice.y + down)
 }
 
