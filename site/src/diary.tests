@@ -1,6 +1,7 @@
 import ./rules/family { Family }
 import ./rules/fog { Fog }
 import ./rules/senses { Prowler }
+import ./rules/weather { pea_soup }
 
 fn run(edit covey: Family, ticks: Int, fox: Spot = Spot { x: 0, y: 0 }) {
   mist = Fog()
@@ -39,16 +40,6 @@ test "a call is told apart from a sighting" {
   at = Spot { x: 300, y: 400 }
   expect describe(Clue { at, when: 30, sense: :heard }, member, 75) == "heard 4 s ago, 5 m off"
   expect describe(Clue { at, when: 75, sense: :seen }, member, 75) == "in sight, 5 m off"
-}
-
-// The thickest fog over the four cells that meet at (50 m, 50 m), where a bird only sees 3 m.
-fn pea_soup() -> Fog {
-  var mist = Fog()
-  for k, cell in [19, 20].flat_map(row => [19, 20].map(column => row * fog.columns + column)) {
-    for spare in [2 * k, 2 * k + 1] { mist.roll(fog.Cell(spare), fog.Cell(cell), fog.thickest) }
-  }
-
-  mist
 }
 
 test "at home, a relative that the fog hides isn't said to be here" {

@@ -1,6 +1,7 @@
 import math
 import shading
 import ./spot { meter }
+import ./weather { pea_soup }
 
 const nest = Spot { x: 100 * meter, y: 80 * meter }
 const far_fox = Prowler { at: Spot { x: 0, y: 0 } }
@@ -86,6 +87,18 @@ test "wherever any one bird is hidden, the rest search for it in just the same w
 
   // Each of the others did walk, so each had the chance to lean toward it.
   expect walks.count(steps => steps > 100) == 3
+}
+
+test "a bird goes on searching for a relative that it hasn't seen, though another sees them both" {
+  var family = Family(4, Spot { x: 3000, y: 5000 }, 1)
+  for rank, x in [5000, 4760, 5000, 5240] { family.flush(rank, Spot.nearest(x, 5000)) }
+  mist = pea_soup()
+  while family.birds.any(member => member.is_flying()) { family.step(mist, far_fox) }
+  expect family.birds[0].head_count(family.now) == 4 and family.birds[1].clues[3].when == 0
+  expect family.home is none
+
+  for _ in 0..15 * second { family.step(mist, far_fox) }
+  expect family.home is not none
 }
 
 test "a family that's flung far out of earshot meets again where it parted" {
