@@ -1,6 +1,6 @@
 // The spec's rules, as someone who watches a family would put them. They speak only of what a whole
 // tick does, so they still have to hold if `Family.step` and its claims are changed together.
-import ./bird { Bird }
+import ./bird { Bird, Clue }
 import ./choice
 import ./family { Family }
 import ./fog { Fog }
@@ -28,6 +28,19 @@ pub proof fn a_bird_steers_by_what_it_knows(
       and stepped(other, mists.1, foxes.1) returns second {
     first.birds[rank]
       == Bird { ..second.birds[rank], clues: first.birds[rank].clues, fox: first.birds[rank].fox }
+  }
+}
+
+// Nor does the end of a search tell a bird anything, since by then it's looking at every relative.
+pub proof fn no_search_ends_for_an_unseen_relative(covey: Family, mist: Fog, fox: Prowler) {
+  require covey.home is none
+
+  claim if stepped(covey, mist, fox) returns next and next.home is not none {
+    every member in next.birds {
+      every rank, relative in next.birds {
+        member.clues[rank] == Clue { at: relative.at, when: next.now, sense: :seen }
+      }
+    }
   }
 }
 
