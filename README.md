@@ -31,12 +31,12 @@ These are proved. The claims are in site/src/rules, where promises.stet puts the
   a flush changes no bird's memory.
 - **A bird steers only by what it knows.** It does what it chose, except that it keeps still sooner
   than stray from its family's meeting place. It does the same wherever its relatives and the fox
-  really are. That meeting place gives nothing away, since each bird is looking at it when the
-  search ends, and it never moves afterward.
+  really are. The end of a search gives nothing away, since each bird is then looking at all the
+  others. The meeting place is where one of them stands, and it never moves afterward.
 - **A family stops searching only when every member is present, each counted once.** Whenever it
   isn't searching, each of its birds is on the ground and within 2.5 m of the meeting place. A bird
   has exactly one memory for each member. No family is still searching after a tick that ends with
-  all of it around one bird, and none gains or loses a bird.
+  all of it around one bird and in sight of each other, and none gains or loses a bird.
 - **A nearer known fox never makes a bird more willing to call.** If a bird calls or answers at a
   tick, then with all else the same it also does if it believes the fox farther off, or knows of
   none. It never calls when it believes the fox to be within 6 m. It goes by what it knew as the
@@ -83,9 +83,9 @@ is tested to play without a fault, but nobody has listened to it.
 The brief leaves these open.
 
 - The fox never catches a bird, since that bird's family could then never stop searching.
-- Once one bird counts the whole family beside it, all of them stop searching. That the search is
-  over is the one thing that a bird learns without seeing or hearing it. In thick fog it may not see
-  a relative on the far side of the knot, and its card then says when it last did.
+- A family stops searching once it stands around one bird and each bird can see all the others.
+  Afterward, thick fog may hide a relative on the far side of the knot. The search doesn't start
+  again, but the bird's card says when it last had news, so it can read "5 of 6 together" at home.
 - A bird forgets the fox ten seconds after it last saw or heard it.
 - The young go to their elders, who mostly wait. Families at roost still murmur now and then.
 - Shadows of birds, footprints and knots show faintly through the fog, though the meadow is hidden.

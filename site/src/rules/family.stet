@@ -84,9 +84,11 @@ pub spec fn does_as_it_chose(before: Bird, after: Bird, home: Home?, now: Int) -
   }
 }
 
-spec fn all_see(birds: [Bird], rank: Int, at: Spot, now: Int) -> Bool {
+spec fn all_see_each_other(birds: [Bird], now: Int) -> Bool {
   every member in birds {
-    member.clues.get(rank) == Clue { at, when: now, sense: :seen }
+    every rank, relative in birds {
+      member.clues.get(rank) == Clue { at: relative.at, when: now, sense: :seen }
+    }
   }
 }
 
@@ -105,17 +107,19 @@ pub fn Family.step(edit self, fog: Fog, fox: Prowler) {
       == (not member.is_flying() and choice.choose(member, old @home, old @now) is :call | :answer)
   }
 
-  // A home gives no place away. When it's made, every bird is looking at a member that stands on
-  // it, and after that it never moves.
+  // A home gives no place away. When it's made, every bird is looking at all the others, one of
+  // which stands on it. After that it never moves.
   claim if old @home is not none { @home == old @home }
   claim if old @home is none and @home is some(home) {
-    home.since == @now and any counter in 0..@birds.size { all_see(@birds, counter, home.at, @now) }
+    home.since == @now
+      and all_see_each_other(@birds, @now)
+      and any counter in @birds { counter.at == home.at }
   }
 
-  // No family goes on searching once all of it stands around one bird.
-  claim if @home is none {
+  // No family goes on searching once all of it stands around one bird, in sight of each other.
+  claim if @home is none and all_see_each_other(@birds, @now) {
     every member in @birds {
-      member.is_flying() or any relative in @birds { not is_present(relative, member.at) }
+      any relative in @birds { not is_present(relative, member.at) }
     }
   }
 
@@ -176,7 +180,8 @@ spec fn trusts_its_eyes(member: Bird, clue: Clue, relative: Bird, now: Int) -> B
   }
 }
 
-// The search ends when some bird counts the whole family beside it.
+// The search ends when some bird counts the whole family beside it, and none of them has to take
+// its word for that. In thick fog, two birds on either side of it may not see each other yet.
 fn call_the_roll(birds: [Bird], now: Int) -> Home? {
   proved require every rank, member in birds {
     member.rank == rank and member.clues.size == birds.size
@@ -189,17 +194,18 @@ fn call_the_roll(birds: [Bird], now: Int) -> Home? {
   claim if result is some(home) {
     home.since == now
       and (every member in birds { is_present(member, home.at) })
-      and any rank in 0..birds.size { all_see(birds, rank, home.at, now) }
+      and all_see_each_other(birds, now)
+      and any member in birds { member.at == home.at }
   }
 
-  claim if result is none {
+  claim if result is none and all_see_each_other(birds, now) {
     every member in birds {
-      member.is_flying() or any relative in birds { not is_present(relative, member.at) }
+      any relative in birds { not is_present(relative, member.at) }
     }
   }
 
   counter = try birds.first_where(member => member.head_count(now) == birds.size)
-  prove all_see(birds, counter.rank, counter.at, now)
+  if not birds.all(member => member.clues.all(clue => clue.is_in_sight(now))) { return none }
   Home { at: counter.at, since: now }
 }
 

@@ -1,4 +1,5 @@
 import math
+import random
 import shading
 import ./spot { meter }
 import ./weather { pea_soup }
@@ -98,6 +99,18 @@ test "a bird goes on searching for a relative that it hasn't seen, though anothe
   expect family.home is none
 
   for _ in 0..15 * second { family.step(mist, far_fox) }
+  expect family.home is not none
+}
+
+test "the thickest fog doesn't keep a scattered family from finishing its search" {
+  dice = each(0..20)
+  var family = Family(largest, Spot { x: 5000, y: 5000 }, dice), rng = random.new(dice)
+  for rank in 0..largest {
+    family.flush(rank, Spot.nearest(3500 + rng.below(3000), 3500 + rng.below(3000)))
+  }
+
+  mist = pea_soup()
+  for _ in 0..180 * second { family.step(mist, far_fox) }
   expect family.home is not none
 }
 
