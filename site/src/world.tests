@@ -25,6 +25,26 @@ test "a tap sends the fox to pounce on the place that was tapped" {
   expect (world.field.fox.at() - place).length() < 0.5
 }
 
+// Whether the fox gets to a place in half a minute, and does so before it goes back to hunting.
+fn is_obeyed(edit world: World, place: Vec2) -> Bool {
+  for _ in 0..300 {
+    run(edit world, 0.1)
+    if world.field.is_fox_wild() { return false }
+    if (world.field.fox.at() - place).length() < 1.5 { return true }
+  }
+
+  false
+}
+
+test "a tap on a far corner of the meadow isn't forgotten on the way there" {
+  var world = World()
+  world.obey(:zoom(0.01))
+  run(edit world, 2)
+  place = world.camera.place_under(vec2(0.95, 0.1))
+  world.obey(:tap(vec2(0.95, 0.1)))
+  expect is_obeyed(edit world, place)
+}
+
 test "the keys steer at a run or a creep, and the fox can pounce meanwhile" {
   var world = World()
   world.obey(:steer(vec2(-1, 0), false))
