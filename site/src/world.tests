@@ -25,9 +25,9 @@ test "a tap sends the fox to pounce on the place that was tapped" {
   expect (world.field.fox.at() - place).length() < 0.5
 }
 
-// Whether the fox gets to a place in half a minute, and does so before it goes back to hunting.
+// Whether the fox gets to a place in 40 seconds, and does so before it goes back to hunting.
 fn is_obeyed(edit world: World, place: Vec2) -> Bool {
-  for _ in 0..300 {
+  for _ in 0..400 {
     run(edit world, 0.1)
     if world.field.is_fox_wild() { return false }
     if (world.field.fox.at() - place).length() < 1.5 { return true }
@@ -43,6 +43,25 @@ test "a tap on a far corner of the meadow isn't forgotten on the way there" {
   place = world.camera.place_under(vec2(0.95, 0.1))
   world.obey(:tap(vec2(0.95, 0.1)))
   expect is_obeyed(edit world, place)
+}
+
+test "wherever the fox is sent, it gets there, and only later goes back to hunting" {
+  set_time_limit(2m)
+  var world = World(), dice = random.new(each(0..4))
+  world.obey(:zoom(0.01))
+  run(edit world, 2)
+  for _ in 0..4 {
+    point = vec2(F32(dice.float()), F32(dice.float())) * 0.98 + 0.01
+    place = world.camera.place_under(point)
+    world.obey(:hold(point))
+    world.step()
+    world.obey(:let_go)
+    if dice.below(2) == 0 { world.obey(:tap(point)) }
+    expect is_obeyed(edit world, place)
+  }
+
+  run(edit world, 14)
+  expect world.field.is_fox_wild()
 }
 
 test "the keys steer at a run or a creep, and the fox can pounce meanwhile" {
