@@ -142,10 +142,10 @@ fn Field.hunt(edit self) {
   if @calm_ticks == longest_calm { @flush() }
 }
 
-// Has the fox do as the viewer says, and hold off hunting for a while.
+// Has the fox do as the viewer says, and hold off hunting for a while after that.
 pub fn Field.command(edit self, plan: Plan) {
   @fox.plan = plan
-  @wild_at = @time() + obedience_seconds
+  @wild_at = @time() + @fox.seconds_to_go() + obedience_seconds
   @calm_ticks = 0
 }
 

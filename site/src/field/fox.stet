@@ -49,6 +49,14 @@ pub fn Fox.is_about_to_leap(self) -> Bool {
   @plan is :spring(on, _) and (on - @at()).length() <= leap_meters
 }
 
+// About how long the fox will take to get where it's going.
+pub fn Fox.seconds_to_go(self) -> F32 {
+  match @plan {
+    :stand => 0
+    :walk(goal, pace) | :spring(goal, pace) => (goal - @at()).length() / pace
+  }
+}
+
 // The fox as the birds can sense it. The faster it goes, the farther off they hear it.
 pub fn Fox.as_prowler(self) -> Prowler {
   noise = (@speed - creep - 0.3) * 2.8 * F32(meter)
