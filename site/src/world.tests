@@ -79,6 +79,14 @@ test "the keys steer at a run or a creep, and the fox can pounce meanwhile" {
   expect world.field.fox.lift() > 0.9
 }
 
+test "Shift makes a fox that's led by the pointer creep" {
+  var world = World()
+  world.obey(:steer(vec2(0, 0), true))
+  world.obey(:hold(vec2(0.9, 0.5)))
+  run(edit world, 2)
+  expect world.field.fox.speed > 2 and world.field.fox.as_prowler().noise == 0
+}
+
 test "the fox stops as soon as the keys are let go" {
   var world = World()
   world.obey(:steer(vec2(0, 1), false))
