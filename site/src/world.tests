@@ -87,6 +87,23 @@ test "Shift makes a fox that's led by the pointer creep" {
   expect world.field.fox.speed > 2 and world.field.fox.as_prowler().noise == 0
 }
 
+test "however the fox is sent, the birds hear it come unless Shift is down" {
+  is_creeping = each(false, true)
+  point = each(vec2(0.9, 0.5), vec2(0.1, 0.1))
+  order: Input = each(:hold(point), :tap(point), :steer(point - 0.5, is_creeping))
+  var world = World(), loudest = 0
+  start = world.field.fox.at()
+  world.obey(:steer(vec2(0, 0), is_creeping))
+  world.obey(order)
+  for _ in 0..20 {
+    run(edit world, 0.1)
+    loudest = max(loudest, world.field.fox.as_prowler().noise)
+  }
+
+  expect (world.field.fox.at() - start).length() > 2
+  expect if is_creeping { loudest == 0 } else { loudest > 1400 }
+}
+
 test "the fox stops as soon as the keys are let go" {
   var world = World()
   world.obey(:steer(vec2(0, 1), false))
