@@ -10,6 +10,9 @@ import ./field/wind { Gust }
 
 const steps_per_sweep = 5
 
+// The keys send the fox toward a place this many meters off, which is too far for it to slow for.
+const steering_reach: F32 = 10
+
 // What the viewer can do. A point runs from (0, 0) to (1, 1) across the window.
 pub type Input =
   | hold(point: Vec2)
@@ -92,9 +95,9 @@ pub fn World.obey(edit self, input: Input) {
   match input {
     :hold(point) => (@hand, @swept_from) = (point, @swept_from else point)
     :let_go => (@hand, @swept_from) = (none, none)
-    :tap(point) => @field.command(:spring(@camera.place_under(point), sprint))
+    :tap(point) => @field.command(:spring(@camera.place_under(point), @pace()))
     :steer(heading, is_creeping) => @steer(heading, is_creeping)
-    :pounce => @field.command(:spring(@field.fox.at() + @field.fox.facing * 6, sprint))
+    :pounce => @field.command(:spring(@field.fox.at() + @field.fox.facing * 6, @pace()))
     :zoom(factor) => @camera.zoom(factor)
     :flush => @field.flush()
     :follow_quail => @follow_next_quail()
@@ -132,9 +135,12 @@ fn World.sweep_fog(edit self) {
 
 fn World.lead_fox(edit self) {
   if @hand is some(point) {
-    @field.command(:walk(@camera.place_under(point), sprint))
+    @field.command(:walk(@camera.place_under(point), @pace()))
   } else if @heading != Vec2.zero() {
-    (reach, pace) = if @is_creeping { (F32(3.5), creep) } else { (F32(7), sprint) }
-    @field.command(:walk(@field.fox.at() + @heading.normalize_or_zero() * reach, pace))
+    @field.command(:walk(@field.fox.at() + @heading.normalize_or_zero() * steering_reach, @pace()))
   }
+}
+
+fn World.pace(self) -> F32 {
+  if @is_creeping { creep } else { sprint }
 }
