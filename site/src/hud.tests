@@ -43,6 +43,27 @@ test "the hint shows only while the fox is left to itself" {
   expect view.tab.is_visible(hint)
 }
 
+test "the fox can pounce while Shift makes it creep" {
+  set_time_limit(5m)
+  var view = Viewing()
+  view.skip(1s)
+  view.tab.key_down("shift")
+  view.skip(500ms)
+  expect view.tab.is_visible(hint)
+  view.tab.press("space")
+  view.skip(500ms)
+  expect not view.tab.is_visible(hint)
+}
+
+test "holding M turns the sound on and leaves it on" {
+  set_time_limit(5m)
+  var view = Viewing()
+  view.skip(1s)
+  view.tab.key_down("m")
+  view.tab.key_repeat("m")
+  expect view.tab.is_visible("Turn sound off")
+}
+
 test "the help opens from the keyboard, and everything fits a phone" {
   set_time_limit(5m)
   var view = Viewing()
