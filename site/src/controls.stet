@@ -1,6 +1,7 @@
 // Turns the pointer and the steering keys into Inputs, which wait here for the next frame.
 import shading { Vec2, vec2 }
 import extra/gestures
+import ./keys
 import ./world { Input }
 
 // A press that lasts longer than this many milliseconds leads the fox, and isn't a tap.
@@ -48,24 +49,12 @@ pub fn turn_wheel(event: PointerEvent) {
   send(:zoom(F32(gestures.wheel(event, always_zooms: true).scale)))
 }
 
-// Keys are known by their place on the keyboard, so W, A, S and D work in any layout.
-table heading_of(code: Str) -> Vec2 {
-  "ArrowUp" or "KeyW"    => vec2(0, -1)
-  "ArrowDown" or "KeyS"  => vec2(0, 1)
-  "ArrowLeft" or "KeyA"  => vec2(-1, 0)
-  "ArrowRight" or "KeyD" => vec2(1, 0)
-  else                   => vec2(0, 0)
-}
-
 pub fn steer(event: KeyEvent, is_down: Bool) {
   @held_keys.retain(code => code != event.code)
-  is_shortcut = event.ctrl or event.meta or event.alt
-  if is_down and not is_shortcut and heading_of(event.code) != Vec2.zero() {
-    @held_keys.push(event.code)
-  }
+  if is_down and keys.steers(event) { @held_keys.push(event.code) }
 
   var heading = vec2(0, 0)
-  for code in @held_keys { heading += heading_of(code) }
+  for code in @held_keys { heading += keys.heading_of(code) }
   send(:steer(heading, event.shift))
 }
 

@@ -1,33 +1,15 @@
 // The words and buttons that lie over the picture.
 import icons { Icon }
 import widgets/dialog
-import widgets/shortcuts { Command }
+import widgets/shortcuts
 import widgets/tooltips
 import ./controls
 import ./diary { Diary }
 import ./field/flock { family_count }
+import ./keys { Action }
 import ./scene/light
 import ./sound
 import ./world { Status }
-
-type Action = pounce | flush | follow_quail | follow_fox | zoom_in | zoom_out | sound | help
-
-const commands: List<Command<Action>> = [
-  Command { id: :pounce, label: "Pounce", keys: "space" },
-  Command { id: :flush, label: "Flush the field", keys: "f" },
-  Command { id: :follow_quail, label: "Follow a quail", keys: "q" },
-  Command { id: :follow_fox, label: "Back to the fox", keys: "escape" },
-  Command { id: :zoom_in, label: "Zoom in", keys: "=" },
-  Command { id: :zoom_out, label: "Zoom out", keys: "-" },
-  Command { id: :sound, label: "Sound on or off", keys: "m" },
-  Command { id: :help, label: "Help", keys: "?" },
-]
-
-// These work too, but would only clutter the help.
-const synonyms: List<Command<Action>> = [
-  Command { id: :zoom_in, label: "Zoom in", keys: "plus" },
-  Command { id: :zoom_in, label: "Zoom in", keys: "shift+plus" },
-]
 
 var listener = shortcuts.Listener()
 var shows_help = false
@@ -49,7 +31,7 @@ fn perform(action: Action) {
 }
 
 pub fn press(key: KeyEvent) {
-  if @listener.press(key, commands + synonyms) is some(action) { perform(action) }
+  if keys.action_of(key, edit @listener) is some(action) { perform(action) }
 }
 
 pub view Hud(status: Status) {
@@ -133,7 +115,7 @@ view Help() {
       "running fox and fall silent, so creep up on them by holding close to it, or with Shift. Drag "
       "to roll the fog: the thicker it lies on a bird, the less that bird can see."
     </p>
-    <shortcuts.Sheet commands={commands}/>
+    <shortcuts.Sheet commands={keys.commands}/>
     <button class="primary" on.click={@shows_help = false}>"Back to the meadow"</button>
   </dialog.Dialog>
 }

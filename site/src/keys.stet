@@ -1,0 +1,39 @@
+// What each key means.
+import shading { Vec2, vec2 }
+import widgets/shortcuts { Command, Listener }
+
+pub type Action = pounce | flush | follow_quail | follow_fox | zoom_in | zoom_out | sound | help
+
+pub const commands: List<Command<Action>> = [
+  Command { id: :pounce, label: "Pounce", keys: "space" },
+  Command { id: :flush, label: "Flush the field", keys: "f" },
+  Command { id: :follow_quail, label: "Follow a quail", keys: "q" },
+  Command { id: :follow_fox, label: "Back to the fox", keys: "escape" },
+  Command { id: :zoom_in, label: "Zoom in", keys: "=" },
+  Command { id: :zoom_out, label: "Zoom out", keys: "-" },
+  Command { id: :sound, label: "Sound on or off", keys: "m" },
+  Command { id: :help, label: "Help", keys: "?" },
+]
+
+// These work too, but would only clutter the help.
+const synonyms: List<Command<Action>> = [
+  Command { id: :zoom_in, label: "Zoom in", keys: "plus" },
+  Command { id: :zoom_in, label: "Zoom in", keys: "shift+plus" },
+]
+
+// Keys are known by their place on the keyboard, so W, A, S and D work in any layout.
+pub table heading_of(code: Str) -> Vec2 {
+  "ArrowUp" or "KeyW"    => vec2(0, -1)
+  "ArrowDown" or "KeyS"  => vec2(0, 1)
+  "ArrowLeft" or "KeyA"  => vec2(-1, 0)
+  "ArrowRight" or "KeyD" => vec2(1, 0)
+  else                   => vec2(0, 0)
+}
+
+pub fn steers(key: KeyEvent) -> Bool {
+  not (key.ctrl or key.meta or key.alt) and heading_of(key.code) != Vec2.zero()
+}
+
+pub fn action_of(key: KeyEvent, edit listener: Listener) -> Action? {
+  listener.press(key, commands + synonyms)
+}
