@@ -18,7 +18,7 @@ pub const commands: List<Command<Action>> = [
 // These work too, but would only clutter the help.
 const synonyms: List<Command<Action>> = [
   Command { id: :zoom_in, label: "Zoom in", keys: "plus" },
-  Command { id: :zoom_in, label: "Zoom in", keys: "shift+plus" },
+  Command { id: :zoom_out, label: "Zoom out", keys: "_" },
 ]
 
 // Keys are known by their place on the keyboard, so W, A, S and D work in any layout.
@@ -34,6 +34,9 @@ pub fn steers(key: KeyEvent) -> Bool {
   not (key.ctrl or key.meta or key.alt) and heading_of(key.code) != Vec2.zero()
 }
 
+// Shift is for creeping, so it makes no difference here.
 pub fn action_of(key: KeyEvent, edit listener: Listener) -> Action? {
-  listener.press(key, commands + synonyms)
+  if steers(key) { return none }
+  action = try listener.press(KeyEvent { ..key, shift: false }, commands + synonyms)
+  if key.repeat and action is not :zoom_in | :zoom_out | :pounce { none } else { action }
 }
