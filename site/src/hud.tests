@@ -55,6 +55,26 @@ test "the fox can pounce while Shift makes it creep" {
   expect not view.tab.is_visible(hint)
 }
 
+test "after a click on a button, Space pounces and doesn't press that button again" {
+  set_time_limit(5m)
+  var view = Viewing()
+  view.skip(1s)
+  view.tab.click("Turn sound on")
+  view.tab.press("space")
+  view.skip(500ms)
+  expect view.tab.is_visible("Turn sound off") and not view.tab.is_visible(hint)
+}
+
+test "Space on the card's button closes the card" {
+  set_time_limit(5m)
+  var view = Viewing()
+  view.tab.press("q")
+  view.skip(1s)
+  view.tab.press_in("Back to the fox", "space")
+  view.skip(500ms)
+  expect view.tab.count(css(".diary")) == 0
+}
+
 test "holding M turns the sound on and leaves it on" {
   set_time_limit(5m)
   var view = Viewing()
