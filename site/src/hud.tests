@@ -75,6 +75,28 @@ test "Space on the card's button closes the card" {
   expect view.tab.count(css(".diary")) == 0
 }
 
+test "no button takes the keys from the meadow by a click, or makes the fox pounce by Space" {
+  set_time_limit(5m)
+  is_by_mouse = each(true, false)
+  buttons: List<Text> = [
+    "Flush the field", "Follow a quail", "Zoom out", "Zoom in", "Turn sound on", "Back to the fox",
+    "Help",
+  ]
+  var view = Viewing()
+  view.tab.press("q")
+  view.skip(1s)
+  expect view.tab.count(css("button")) == buttons.size
+  for label in buttons {
+    if is_by_mouse { view.tab.click(label) } else { view.tab.press_in(label, "space") }
+    view.skip(500ms)
+    if label == "Help" { view.tab.click("Back to the meadow") }
+    expect view.tab.is_visible(hint)
+    if is_by_mouse { expect view.tab.is_focused(css("canvas")) }
+  }
+
+  expect view.tab.count(css(".diary")) == 0 and view.tab.is_visible("Turn sound off")
+}
+
 test "holding M turns the sound on and leaves it on" {
   set_time_limit(5m)
   var view = Viewing()
