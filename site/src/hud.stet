@@ -34,8 +34,14 @@ pub fn press(key: KeyEvent) {
   if keys.action_of(key, edit @listener) is some(action) { perform(action) }
 }
 
+// Space presses a button that has the focus, so it mustn't make the fox pounce too. A click leaves
+// the focus where it was, so that Space still pounces afterward.
 pub view Hud(status: Status) {
-  <div class="overlay">
+  <div
+    class="overlay"
+    on.keydown={if event.key == " " { event.stop_propagation() }}
+    on.mousedown={event.prevent_default()}
+  >
     <header class="tally glass">
       <h1>"Calling Through the Fog"</h1>
       <p>"{status.together} of {family_count} families together"</p>
@@ -76,9 +82,8 @@ view DiaryCard(page: Diary) {
   </aside>
 }
 
-// Space presses a button that has the focus, so it mustn't make the fox pounce too.
 view Tools() {
-  <div class="tools glass" on.keydown={if event.key == " " { event.stop_propagation() }}>
+  <div class="tools glass">
     <button class="ghost" on.click={perform(:flush)}>
       <Icon name={icons.bird}/>"Flush the field"
     </button>
