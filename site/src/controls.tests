@@ -95,6 +95,25 @@ test "a pinch zooms, and doesn't make the fox pounce" {
   expect shows_fox_to_scale(view)
 }
 
+test "a pinch whose fingers land and lift one at a time doesn't send the fox running" {
+  set_time_limit(5m)
+  var view = with_fox_waiting()
+  view.tab.finger_down(css("canvas"), 100.0, 150.0)
+  view.twin.obey(:hold(vec2(0.125, 0.3)))
+  view.skip(250ms)
+  view.tab.finger_down(css("canvas"), 200.0, 150.0, finger: 2)
+  for input in [Input.let_go, :steer(vec2(1, 0), false), :steer(vec2(0, 0), false)] {
+    view.twin.obey(input)
+  }
+
+  view.tab.finger_up(finger: 2)
+  view.tab.finger_move(css("canvas"), 101.0, 150.0)
+  view.skip(250ms)
+  view.tab.finger_up()
+  view.pass_to_fox(2s)
+  expect view.twin.field.fox.speed < 0.1 and view.shows_fox()
+}
+
 // The fog's colors along a row, after the pointer has gone from `start` to the same place each
 // time.
 fn fog_after_drag(start: F32) -> List<shading.Rgb> {
