@@ -2,47 +2,24 @@
 import shading { Vec2, vec2 }
 import extra/gestures
 import ./keys
+import ./touch { Fingers }
 import ./world { Input }
 
-// A press that lasts longer than this many milliseconds leads the fox, and isn't a tap.
-const longest_tap = 300.0
-
 var inputs: List<Input> = []
-var pointers = gestures.Pointers.new()
-var pressed_at = 0.0
+var fingers = Fingers()
 var held_keys: List<Text> = []
 
 pub fn send(input: Input) { @inputs.push(input) }
 
 pub fn collect() -> List<Input> { replace(edit @inputs, []) }
 
-fn point_of(event: PointerEvent) -> Vec2 {
-  vec2(F32(event.x / max(event.width, 1.0)), F32(event.y / max(event.height, 1.0)))
-}
+pub fn press(event: PointerEvent) { @inputs.append(@fingers.press(event)) }
 
-// A second finger is for pinching.
-pub fn press(event: PointerEvent) {
-  if event.button != 0 { return }
-  @pointers.press(event)
-  @pressed_at = event.time_stamp
-  send(if @pointers.count() == 1 { :hold(point_of(event)) } else { :let_go })
-}
+pub fn move(event: PointerEvent) { @inputs.append(@fingers.move(event)) }
 
-pub fn move(event: PointerEvent) {
-  motion = @pointers.move(event) else return
-  send(if motion.pointer_count == 1 { :hold(point_of(event)) } else { :zoom(F32(motion.scale)) })
-}
+pub fn lift(event: PointerEvent) { @inputs.append(@fingers.lift(event)) }
 
-pub fn lift(event: PointerEvent) {
-  is_tap = @pointers.lift(event) and event.time_stamp - @pressed_at < longest_tap
-  send(:let_go)
-  if is_tap { send(:tap(point_of(event))) }
-}
-
-pub fn cancel(event: PointerEvent) {
-  @pointers.cancel(event)
-  send(:let_go)
-}
+pub fn cancel(event: PointerEvent) { @inputs.append(@fingers.cancel(event)) }
 
 pub fn turn_wheel(event: PointerEvent) {
   event.prevent_default()
