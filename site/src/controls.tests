@@ -90,6 +90,7 @@ test "a pinch zooms, and doesn't make the fox pounce" {
   view.tab.finger_move(css("canvas"), 550.0, 150.0, finger: 2)
   view.tab.finger_up(finger: 2)
   view.tab.finger_up()
+  view.twin.obey(:call_off)
   view.twin.obey(:zoom(2))
   pass_to_tail(edit view, 2s)
   expect shows_fox_to_scale(view)
@@ -102,10 +103,7 @@ test "a pinch whose fingers land and lift one at a time doesn't send the fox run
   view.twin.obey(:hold(vec2(0.125, 0.3)))
   view.skip(250ms)
   view.tab.finger_down(css("canvas"), 200.0, 150.0, finger: 2)
-  for input in [Input.let_go, :steer(vec2(1, 0), false), :steer(vec2(0, 0), false)] {
-    view.twin.obey(input)
-  }
-
+  view.twin.obey(:call_off)
   view.tab.finger_up(finger: 2)
   view.tab.finger_move(css("canvas"), 101.0, 150.0)
   view.skip(250ms)

@@ -13,10 +13,12 @@ const steps_per_sweep = 5
 // The keys send the fox toward a place this many meters off, which is too far for it to slow for.
 const steering_reach: F32 = 10
 
-// What the viewer can do. A point runs from (0, 0) to (1, 1) across the window.
+// What the viewer can do. A point runs from (0, 0) to (1, 1) across the window. The fox goes on to
+// the last point that was held, unless that hold is called off.
 pub type Input =
   | hold(point: Vec2)
   | let_go
+  | call_off
   | tap(point: Vec2)
   | steer(heading: Vec2, is_creeping: Bool)
   | pounce
@@ -95,6 +97,10 @@ pub fn World.obey(edit self, input: Input) {
   match input {
     :hold(point) => (@hand, @swept_from) = (point, @swept_from else point)
     :let_go => (@hand, @swept_from) = (none, none)
+    :call_off => {
+      (@hand, @swept_from) = (none, none)
+      @field.command(:stand)
+    }
     :tap(point) => @field.command(:spring(@camera.place_under(point), @pace()))
     :steer(heading, is_creeping) => @steer(heading, is_creeping)
     :pounce => @field.command(:spring(@field.fox.at() + @field.fox.facing * 6, @pace()))

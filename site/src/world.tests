@@ -191,6 +191,7 @@ fn input_of(kind: u8, x: i8, y: i8) -> Input {
     :hold(point),
     :hold(point),
     :let_go,
+    :call_off,
     :tap(point),
     :steer(point.map(shading.sign), y > x),
     :pounce,
@@ -199,7 +200,7 @@ fn input_of(kind: u8, x: i8, y: i8) -> Input {
     :follow_quail,
     :follow_fox,
   ]
-  inputs[kind % 10]
+  inputs[kind % 11]
 }
 
 test "whatever the viewer does, the fox stays in one piece and no bird is lost" {
@@ -207,7 +208,7 @@ test "whatever the viewer does, the fox stays in one piece and no bird is lost" 
   var world = World(), dice = random.new(each(0..4))
   population = world.field.figures.size
   for _ in 0..300 {
-    world.obey(input_of(u8(dice.below(10)), i8(dice.below(255) - 127), i8(dice.below(255) - 127)))
+    world.obey(input_of(u8(dice.below(11)), i8(dice.below(255) - 127), i8(dice.below(255) - 127)))
     run(edit world, F32(dice.below(4)) * 0.1)
     hunter = world.field.fox
     expect (hunter.spine[6] - hunter.at()).length() < 3.2
