@@ -16,6 +16,16 @@ test "panic spreads outward, until the whole field is searching" {
   expect flock.together_count() == 0
 }
 
+test "flushing again and again doesn't keep the panic from crossing the field" {
+  var flock = Flock(1)
+  for _ in 0..14 {
+    flock.raise_alarm(Vec2.zero())
+    run(edit flock, second)
+  }
+
+  expect flock.families[239].home is none
+}
+
 test "a family that's together rises as one, and its neighbors stay down" {
   var flock = Flock(1)
   run(edit flock, 2 * second)
