@@ -60,6 +60,13 @@ pub fn Flock.step(edit self, fog: Fog, fox: Prowler) {
 pub fn Flock.raise_alarm(edit self, from: Vec2) {
   claim @families == old @families
 
+  // No family is left out, and none is let off an alarm that was already on its way.
+  claim every id in 0..family_count {
+    any alarm in @alarms { alarm.family == id }
+  }
+
+  claim every alarm in old @alarms { @alarms.has(alarm) }
+
   @alarms = List.filled_by(@families.size, id => {
     distance = (@families[id].birds[0].at.meters() - from).length()
     Alarm { family: id, due: @now + (distance / panic_speed * F32(second)).to_int_clamped(0, 999) }
