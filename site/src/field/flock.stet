@@ -67,7 +67,7 @@ pub fn Flock.raise_alarm(edit self, from: Vec2) {
 
   claim every alarm in old @alarms { @alarms.has(alarm) }
 
-  @alarms = List.filled_by(@families.size, id => {
+  @alarms += List.filled_by(@families.size, id => {
     distance = (@families[id].birds[0].at.meters() - from).length()
     Alarm { family: id, due: @now + (distance / panic_speed * F32(second)).to_int_clamped(0, 999) }
   })
