@@ -134,6 +134,37 @@ fn follow_next(edit view: Viewing) {
   view.twin.obey(:follow_quail)
 }
 
+// The page when it has the most to say: the hint, and the card of a bird with seven relatives.
+fn at_its_fullest() -> Viewing {
+  var view = Viewing()
+  while view.tab.count(css(".diary li")) < 7 {
+    follow_next(edit view)
+    view.skip(250ms)
+  }
+
+  expect view.tab.is_visible(hint)
+  view
+}
+
+fn shows_top_of_help(view: Viewing) -> Bool {
+  view.tab.bounding_box(css("dialog h2")).y >= view.tab.bounding_box(css("dialog")).y
+}
+
+test "on a phone that's held sideways, the buttons don't cover the card" {
+  set_time_limit(5m)
+  view = at_its_fullest()
+  view.tab.resize(667, 320)
+  expect not view.tab.bounding_box(css(".diary")).overlaps(view.tab.bounding_box(css(".tools")))
+}
+
+test "in a short window, the help opens at its beginning" {
+  set_time_limit(5m)
+  var view = Viewing()
+  view.skip(1s)
+  view.tab.click("Help")
+  expect shows_top_of_help(view)
+}
+
 // A mark's tail, belly and head, and the fog on each side of it.
 const mark_parts: List<Vec2> = [vec2(-0.3, 0), vec2(0, 0.1), vec2(0.4, -0.24)]
 const beside_mark: List<Vec2> = [vec2(-0.2, -0.7), vec2(0.2, 0.7)]
