@@ -165,6 +165,27 @@ test "in a short window, the help opens at its beginning" {
   expect shows_top_of_help(view)
 }
 
+test "in a window of any shape, all the words are on the screen and none covers another" {
+  set_time_limit(5m)
+  view = at_its_fullest()
+  for width in [320, 432, 433, 568, 577, 740, 1280] {
+    for height in [320, 360, 400, 401, 568, 800] {
+      if max(width, height) < 568 { continue }  // No phone is that small.
+      view.tab.resize(width, height)
+      boxes = view.tab.bounding_boxes(css(".glass")).filter(box => box.width > 0.0)
+      for k, box in boxes {
+        expect box.x >= 0.0 and box.x + box.width <= F64(width)
+        expect box.y >= 0.0 and box.y + box.height <= F64(height)
+        expect not boxes[..k].any(other => other.overlaps(box))
+      }
+
+      view.tab.click("Help")
+      expect shows_top_of_help(view)
+      view.tab.press("escape")
+    }
+  }
+}
+
 // A mark's tail, belly and head, and the fog on each side of it.
 const mark_parts: List<Vec2> = [vec2(-0.3, 0), vec2(0, 0.1), vec2(0.4, -0.24)]
 const beside_mark: List<Vec2> = [vec2(-0.2, -0.7), vec2(0.2, 0.7)]
