@@ -67,12 +67,18 @@ canvas {
 
 .notice { position: fixed; inset: 40% 1rem auto; color: white; text-align: center; }
 
-@media (max-width: 36rem) {
+dialog h2 { outline: none; }
+
+@media (max-width: 36rem), (max-height: 25rem) {
   .overlay { padding: 0.5rem; }
   .tally h1, .diary h2 { font-size: 1.05rem; }
-  .tools { flex-wrap: wrap; justify-content: center; max-width: 18.5rem; }
-
-  /* There's only room for one card. */
-  .overlay:has(.diary) .tally { display: none; }
   .diary { font-size: 0.75rem; width: 15rem; }
 }
+
+@media (max-width: 27rem) {
+  .tools { flex-wrap: wrap; justify-content: center; max-width: 18.5rem; }
+}
+
+/* A bird's card takes the room of the tally in a narrow window, and of the hint in a short one. */
+@media (max-width: 36rem) { .overlay:has(.diary) .tally { display: none; } }
+@media (max-height: 25rem) { .overlay:has(.diary) .hint { display: none; } }

@@ -110,7 +110,8 @@ view IconButton(label: Str, action: Action, children: view()) {
 
 view Help() {
   <dialog.Dialog aria-label="Help" on.close={@shows_help = false}>
-    <h2>"Calling Through the Fog"</h2>
+    // The focus would otherwise start at the button, and scroll the instructions out of sight.
+    <h2 tabindex="-1" autofocus>"Calling Through the Fog"</h2>
     <p>
       "Each ring is a quail calling to its family, and each family has its own color. A bird "
       "only knows where it last saw or heard the others. When all of them meet, they tread a knot."
