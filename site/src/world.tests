@@ -115,17 +115,20 @@ test "the fox stops as soon as the keys are let go" {
 }
 
 test "dragging rolls the fog the same way, and only holding doesn't" {
-  var dragged = World(), held = World()
+  var dragged = World(), held = World(), handless = World()
   behind = Spot.from_meters(held.camera.place_under(vec2(0.22, 0.15)))
   ahead = Spot.from_meters(held.camera.place_under(vec2(0.68, 0.15)))
   for k in 0..=40 {
     dragged.obey(:hold(vec2(0.2 + F32(k) * 0.01, 0.15)))
     held.obey(:hold(vec2(0.6, 0.15)))
+    handless.field.command(:walk(handless.camera.place_under(vec2(0.6, 0.15)), sprint))
     dragged.step()
     held.step()
+    handless.step()
   }
 
-  expect held.field.gusts.all(gust => (gust.at - held.field.fox.at()).length() < 5)
+  // A hand that's only held adds nothing to the fox's own wake.
+  expect held.field.gusts == handless.field.gusts
   run(edit dragged, 1)
   run(edit held, 1)
   expect dragged.field.fog.sight_from(behind) > held.field.fog.sight_from(behind) + 50
