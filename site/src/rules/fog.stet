@@ -42,10 +42,11 @@ pub fn Fog.roll(edit self, from: Cell, to: Cell, amount: Size) {
 }
 
 pub fn Fog.thickness_at(self, at: Spot) -> Thickness {
-  // It's that of the 2.5 m square that the spot is in, and there are 96 of those in a row.
+  // It's that of the 2.5 m square that the spot is in, and there are 96 of those in a row. The
+  // meadow's right and bottom edges belong to the last squares.
   claim every row in 0..64 {
     every column in 0..96 {
-      if 0 <= at.x - column * 250 < 250 and 0 <= at.y - row * 250 < 250 {
+      if 0 <= min(at.x, 23_999) - column * 250 < 250 and 0 <= min(at.y, 15_999) - row * 250 < 250 {
         result == @cells[row * 96 + column]
       }
     }
@@ -55,6 +56,9 @@ pub fn Fog.thickness_at(self, at: Spot) -> Thickness {
 }
 
 pub fn Fog.sight_from(self, at: Spot) -> Sight {
+  // The limits are spelled out, so that a slip in Sight's can't change them too.
+  claim 300 <= result <= 700
+
   lost = (@thickness_at(at) - thinnest) * (longest_sight - shortest_sight) / (thickest - thinnest)
   longest_sight - lost
 }
