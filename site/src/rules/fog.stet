@@ -57,7 +57,11 @@ pub fn Fog.thickness_at(self, at: Spot) -> Thickness {
 
 pub fn Fog.sight_from(self, at: Spot) -> Sight {
   // The limits are spelled out, so that a slip in Sight's can't change them too.
-  claim 300 <= result <= 700
+  claim match @thickness_at(at) {
+    fog.thinnest => result == 700
+    fog.thickest => result == 300
+    else => 300 <= result <= 700
+  }
 
   lost = (@thickness_at(at) - thinnest) * (longest_sight - shortest_sight) / (thickest - thinnest)
   longest_sight - lost

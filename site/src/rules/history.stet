@@ -23,11 +23,13 @@ pub spec fn has_taken_off(before: Bird, after: Bird, now: Int) -> Bool {
 }
 
 // The family has lived through one tick in this fog and with this fox. Each bird has learned only
-// what it sensed, and has done what it chose unless it's in the air.
+// what it sensed, and has done what it chose unless it's in the air. If the family had a home then
+// it has the same one, or else all of it is in the air.
 pub spec fn has_lived(before: Family, after: Family, fog: Fog, fox: Prowler) -> Bool {
   family.has_sensed(before, after, fog, fox) and every rank, member in after.birds {
     member.is_flying()
-      or family.does_as_it_chose(before.birds[rank], member, before.home, before.now)
+      or (family.does_as_it_chose(before.birds[rank], member, before.home, before.now)
+        and (before.home is none or after.home == before.home))
   }
 }
 
