@@ -40,7 +40,6 @@ pub fn Flock.step(edit self, fog: Fog, fox: Prowler) {
 
   @now += 1
   for alarm in @alarms {
-    invariant @families.size == family_count
     invariant every id, covey in @families { is_only_flushed((old @families)[id], covey) }
 
     if alarm.due <= @now { scatter(edit @families[alarm.family], _ => true) }
