@@ -16,9 +16,22 @@ You are the fox. Left alone, it hunts by ear, and flushes the field again once t
 |-|-|
 | Prowl | Hold the pointer down, or use the arrows or WASD. Birds hear a running fox, so hold close to it or press Shift to creep. |
 | Pounce | Tap, or press Space. The quail always get away. |
-| Roll the fog | Drag. The thicker it lies on a bird, the less that bird can see. |
+| Roll the fog | Drag, or run or pounce through it. The thicker it lies on a bird, the less that bird can see. |
 | See what one bird knows | Press Q, and Escape to go back. Dashed marks show where it believes its family and the fox to be. |
 | Flush the field, zoom, or hear the calls | Press F, use the wheel or a pinch, or press M. |
+
+WASD go by their place on the keyboard. Where one of them types a shortcut, as Q does on a French
+keyboard, it only steers, and that shortcut's button has to be used.
+
+## Questions for the owner
+
+- **May a bird call at the very tick when it first notices the fox?** It does, since it acts and
+  then looks. In fog that's been rolled so thick that a creeping fox gets within 6 m unseen, that's
+  a call under the fox's nose. The alternative is to have it look again before it calls.
+- **Should a family at home search again when fog hides one of it?** It doesn't, since all of it is
+  still there. But a bird's card goes by what that bird sees, so it can read "5 of 6 together".
+- **Should birds see farther in the patch that a call clears?** They don't. It's only clear to the
+  viewer, so two relatives can stand in plain view of you and not see each other.
 
 ## The rules
 
@@ -38,9 +51,8 @@ These are proved. The claims are in site/src/rules, where promises.stet puts the
   has exactly one memory for each member. No family is still searching after a tick that ends with
   all of it around one bird and in sight of each other, and none gains or loses a bird.
 - **A nearer known fox never makes a bird more willing to call.** If a bird calls or answers at a
-  tick, then with all else the same it also does if it believes the fox farther off, or knows of
-  none. It never calls when it believes the fox to be within 6 m. It goes by what it knew as the
-  tick began, so it may call at the very tick when it first notices the fox.
+  tick, then with the same luck it also does if it believes the fox farther off, or knows of none.
+  It never calls when it believes the fox within 6 m. It goes by what it knew as the tick began.
 - **A bird knows of the fox only by sight or by ear.** It sees the fox half as far again as it sees
   a quail, and places it roughly from as far as its footsteps carry. It forgets after ten seconds,
   however near the fox was.
@@ -50,7 +62,8 @@ These are proved. The claims are in site/src/rules, where promises.stet puts the
 - **The field keeps these rules for all 240 families** (field/field.stet). At each tick, the birds
   sense the field's own fog and the place and noise that its fox reports, and each one on the ground
   has done what it chose. All else that can happen to a bird is to be flushed, and a family that's
-  together goes up as one. The compiler checks that the page changes a family by no other route.
+  together goes up as one. The compiler checks that only the field's step moves a family on or
+  flushes it.
 - **A followed bird's card only marks a relative as present while the bird can see it.** The card is
   made from just that bird and its meeting place (diary.stet).
 
@@ -62,10 +75,14 @@ These are only tested:
 
 - Birds do call, choose sensible ways to walk, and find each other. With no fox about, most families
   are together within a minute and a half of a flush, and all 240 within six minutes.
+- Luck doesn't favor a near fox. The proof compares two beliefs under one roll of the dice. Tests
+  count the calls over many rolls, with a noisy fox on each side.
 - The fox reports where it really is, and is heard when it runs but not when it creeps.
 - Which birds are flushed. The proofs would allow any bird to be sent into the air, where it's
-  silent. Tests see that the fox flushes those that it treads or pounces on, and that running past
-  flushes no others.
+  silent, and to land anywhere. Tests see that the fox flushes those that it treads or pounces on,
+  that running past flushes no others, and that the alarm crosses the whole field.
+- The page keeps to one field. No claim stops it from starting a new one.
+- The controls, and that the page's words fit a phone either way up.
 - Each call makes one ring, where its caller stands, and the wild fox goes by those.
 - The card is the followed bird's own, and its words and the marks on the meadow match what that
   bird knows.
@@ -84,8 +101,7 @@ The brief leaves these open.
 
 - The fox never catches a bird, since that bird's family could then never stop searching.
 - A family stops searching once it stands around one bird and each bird can see all the others.
-  Afterward, thick fog may hide a relative on the far side of the knot. The search doesn't start
-  again, but the bird's card says when it last had news, so it can read "5 of 6 together" at home.
+- The fox goes back to hunting about twelve seconds after it has done as the viewer said.
 - A bird forgets the fox ten seconds after it last saw or heard it.
 - The young go to their elders, who mostly wait. Families at roost still murmur now and then.
 - Shadows of birds, footprints and knots show faintly through the fog, though the meadow is hidden.
@@ -98,6 +114,7 @@ The brief leaves these open.
 | field/ | All the families, with the fox, the wind and the trails. |
 | scene/ | The shaders. There are no images, since each shape is cut out of a quad. |
 | world.stet | The field, the camera and the viewer's input. |
+| keys.stet, touch.stet | What each key and each pointer event means. |
 | app.stet | The page, with controls.stet, hud.stet and sound.stet. |
 
 The page uses Stet's look, icons, dialog, tooltips, shortcuts and gestures. It leaves extra/zoomable,
