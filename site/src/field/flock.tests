@@ -56,4 +56,16 @@ test "left in peace, every family in the field comes together again" {
   expect flock.together_count() == 240
 }
 
+test "every family comes together again after twenty flushes in a row" {
+  set_time_limit(2m)
+  var flock = Flock(1)
+  for _ in 0..20 {
+    flock.raise_alarm(meadow_meters / 2)
+    run(edit flock, 8 * second)
+  }
+
+  run(edit flock, 480 * second)
+  expect flock.together_count() == 240
+}
+
 expect (rebound(-6, 100), rebound(50, 100), rebound(106, 100)) == (14, 50, 86)
