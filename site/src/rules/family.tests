@@ -124,6 +124,27 @@ test "a family that's flung far out of earshot meets again where it parted" {
   expect family.home is not none
 }
 
+// This keeps clear of `far_fox`, since a bird beside a fox that never moves stays frozen.
+fn anywhere(edit dice: random.Rng) -> Spot {
+  Spot.nearest(spot.width - dice.below(spot.width - 10 * meter), dice.below(spot.height + 1))
+}
+
+// Birds that land together see each other, so each ends up with its own idea of where to look.
+test "however a family has been split up and flung about, it meets within ten minutes" (seed: u16) {
+  set_time_limit(2m)
+  var dice = random.new(seed)
+  var family = Family(FamilySize(4 + dice.below(5)), anywhere(edit dice), seed)
+  for _ in 0..1 + dice.below(4) {
+    places = [anywhere(edit dice), anywhere(edit dice), anywhere(edit dice)]
+    for rank in 0..family.birds.size { family.flush(rank, places[dice.below(3)]) }
+    run(edit family, 12 * second)
+  }
+
+  (mist, deadline) = (Fog(), family.now + 600 * second)
+  while family.home is none and family.now < deadline { family.step(mist, far_fox) }
+  expect family.home is not none
+}
+
 // The ticks at which the eldest calls, while a fox that it can hear stays this far north of it.
 fn calls_with_fox(gap: Int?) -> List<Int> {
   var family = Family(4, nest, 1), ticks = List<Int>()
