@@ -74,7 +74,8 @@ though an index or a number's range may be checked then.
 These are only tested:
 
 - Birds do call, choose sensible ways to walk, and find each other. With no fox about, most families
-  are together within a minute and a half of a flush, and all 240 within six minutes.
+  are together within a minute and a half of a flush, and all 240 within six minutes. However
+  far and often a family has been scattered, it meets within ten minutes of being left in peace.
 - Luck doesn't favor a near fox. The proof compares two beliefs under one roll of the dice. Tests
   count the calls over many rolls, with a noisy fox on each side.
 - The fox reports where it really is, and is heard when it runs but not when it creeps.
@@ -104,6 +105,8 @@ The brief leaves these open.
 - The fox goes back to hunting about twelve seconds after it has done as the viewer said.
 - A bird forgets the fox ten seconds after it last saw or heard it.
 - The young go to their elders, who mostly wait. Families at roost still murmur now and then.
+- After two minutes with no news of those that it's looking for, a bird goes back to the nest where
+  its family began.
 - Shadows of birds, footprints and knots show faintly through the fog, though the meadow is hidden.
 
 ## The code

@@ -36,7 +36,8 @@ test "a diary shows the bird's nerve failing as the fox comes near" {
 }
 
 test "a call is told apart from a sighting" {
-  member = Bird { rank: 0, quirk: 0, at: Spot { x: 0, y: 0 }, clues: [] }
+  nest = Spot { x: 0, y: 0 }
+  member = Bird { rank: 0, quirk: 0, nest, at: nest, clues: [] }
   at = Spot { x: 300, y: 400 }
   expect describe(Clue { at, when: 30, sense: :heard }, member, 75) == "heard 4 s ago, 5 m off"
   expect describe(Clue { at, when: 75, sense: :seen }, member, 75) == "in sight, 5 m off"

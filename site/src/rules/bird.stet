@@ -17,10 +17,12 @@ pub data Flight { from: Spot, to: Spot, took_off: Int, lands: Int }
 pub type Act = keep_still | walk | call | answer | fly(Flight)
 
 // `rank` is the bird's place in its family, where 0 is the eldest. `clues` has one entry for each
-// rank, so a relative that's heard twice is still only one relative. `quirk` seeds the bird's luck.
+// rank, so a relative that's heard twice is still only one relative. `quirk` seeds the bird's luck,
+// and `nest` is where its family began.
 pub data Bird {
   rank: Size,
   quirk: Int,
+  nest: Spot,
   at: Spot,
   clues: List<Clue>,
   fox: Clue? = none,
@@ -66,11 +68,11 @@ test "a relative that's only heard, or was seen earlier, or is seen far off, isn
     Clue { at: here, when: 8, sense: :seen },
     Clue { at: there, when: 9, sense: :seen },
   ]
-  expect Bird { rank: 0, quirk: 0, at: here, clues }.head_count(9) == 1
+  expect Bird { rank: 0, quirk: 0, nest: here, at: here, clues }.head_count(9) == 1
 }
 
 test "a bird forgets the fox after ten seconds" {
   at = Spot { x: 0, y: 0 }
-  bird = Bird { rank: 0, quirk: 0, at, clues: [], fox: Clue { at, when: 5, sense: :seen } }
+  bird = Bird { rank: 0, quirk: 0, nest: at, at, clues: [], fox: Clue { at, when: 5, sense: :seen } }
   expect (bird.known_fox(105), bird.known_fox(106)) == (some(at), none)
 }

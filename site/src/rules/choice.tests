@@ -9,6 +9,7 @@ fn pair_member(rank: Size, other: Clue, now: Int, fox: Spot? = none) -> Bird {
   Bird {
     rank,
     quirk: 5,
+    nest: here,
     at: here,
     clues: if rank == 0 { [own, other] } else { [other, own] },
     fox: fox.map(at => Clue { at, when: now, sense: :seen }),

@@ -40,7 +40,8 @@ pub fn Family.new(size: FamilySize, at: Spot, seed: Int) -> Family {
   }
 
   clues = List.filled(size, Clue { at, when: 0, sense: :seen })
-  birds = List.filled_by(size, rank => Bird { rank, quirk: seed *% largest +% rank, at, clues })
+  birds =
+    List.filled_by(size, rank => Bird { rank, quirk: seed *% largest +% rank, nest: at, at, clues })
   Family { birds, home: Home { at, since: -60 * second } }
 }
 

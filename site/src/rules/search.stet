@@ -11,6 +11,7 @@ import ./spot { meter }
 const freezing_reach = 5 * meter
 const fleeing_reach = 9 * meter
 const patience = 15 * second
+const longest_silence = 120 * second
 
 // The place that the bird heads for, in meters, or none if it keeps still.
 pub fn goal(bird: Bird, now: Int) -> Vec2? {
@@ -52,13 +53,18 @@ fn is_warm(clue: Clue, bird: Bird, now: Int, lasts: Int) -> Bool {
 // When there's been no news for a long time, a bird circles a relative's last known place, and its
 // circles widen as that clue ages. The young look for an elder. The eldest waits longer, and then
 // looks for whoever has been missing longest.
+//
+// After several flushes, two birds' last clues can be far out of earshot of each other. So in the
+// end each goes back to the nest, which is the one place that they're sure to agree on.
 fn cast_about(bird: Bird, now: Int) -> Vec2? {
   sought = elders(bird).max_by(clue => clue.when) else try bird.clues.min_by(clue => clue.when)
   silence = now - max(sought.when, bird.landed_at)
+  if silence > longest_silence { return bird.nest.meters() }
+
   is_resting = (now +% bird.quirk).floor_mod(8 * second) < 3 * second
   if silence < (if bird.rank == 0 { 3 * patience } else { patience }) or is_resting { return none }
 
-  radius = min(F32(silence) / F32(6 * second), 25)
+  radius = F32(silence) / F32(6 * second)
   bearing = luck.fraction(:casting_about, bird.quirk, silence / patience) * tau
   sought.at.meters() + direction(bearing) * radius
 }

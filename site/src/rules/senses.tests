@@ -4,7 +4,7 @@ const sight = 5 * meter
 const stale = Clue { at: Spot { x: 7, y: 7 }, when: 1, sense: :seen }
 
 fn bird_at(x: Int, act: Act = :keep_still) -> Bird {
-  Bird { rank: 0, quirk: x, at: Spot.nearest(x, 50 * meter), clues: [], act }
+  Bird { rank: 0, quirk: x, nest: stale.at, at: Spot.nearest(x, 50 * meter), clues: [], act }
 }
 
 fn news(relative: Bird, now: Int = 9) -> Clue { news_of(relative, bird_at(0), stale, sight, now) }
