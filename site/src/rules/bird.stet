@@ -73,6 +73,14 @@ test "a relative that's only heard, or was seen earlier, or is seen far off, isn
 
 test "a bird forgets the fox after ten seconds" {
   at = Spot { x: 0, y: 0 }
-  bird = Bird { rank: 0, quirk: 0, nest: at, at, clues: [], fox: Clue { at, when: 5, sense: :seen } }
+  bird = Bird {
+    rank: 0,
+    quirk: 0,
+    nest: at,
+    at,
+    clues: [],
+    fox: Clue { at, when: 5, sense: :seen },
+  }
+
   expect (bird.known_fox(105), bird.known_fox(106)) == (some(at), none)
 }
