@@ -17,21 +17,31 @@ You are the fox. Left alone, it hunts by ear, and flushes the field again once t
 | Prowl | Hold the pointer down, or use the arrows or WASD. Birds hear a running fox, so hold close to it or press Shift to creep. |
 | Pounce | Tap, or press Space. The quail always get away. |
 | Roll the fog | Drag, or run or pounce through it. The thicker it lies on a bird, the less that bird can see. |
-| See what one bird knows | Press Q, and Escape to go back. Dashed marks show where it believes its family and the fox to be. |
+| See what one bird knows | Press Q, and Escape to go back. Dashed marks show where it believes each relative, by name, and the fox to be. The white circle is its sight. |
 | Flush the field, zoom, or hear the calls | Press F, use the wheel or a pinch, or press M. |
 
 WASD go by their place on the keyboard. Where one of them types a shortcut, as Q does on a French
 keyboard, it only steers, and that shortcut's button has to be used.
 
-## Questions for the owner
+## A hunt
 
-- **May a bird call at the very tick when it first notices the fox?** It does, since it acts and
-  then looks. In fog that's been rolled so thick that a creeping fox gets within 6 m unseen, that's
-  a call under the fox's nose. The alternative is to have it look again before it calls.
-- **Should a family at home search again when fog hides one of it?** It doesn't, since all of it is
-  still there. But a bird's card goes by what that bird sees, so it can read "5 of 6 together".
-- **Should birds see farther in the patch that a call clears?** They don't. It's only clear to the
-  viewer, so two relatives can stand in plain view of you and not see each other.
+H, or "Start a hunt", brings the view back to the fox, stops it, and flushes the field. For two
+minutes of the meadow's time, the fox does only as you say, and you can't flush the field, follow a
+quail or start another hunt.
+
+- **Birds are hidden.** One on the ground, and its loose footprints, show only in a patch that a call
+  has cleared. There it wears a mark of alarm if it knows of the fox. Birds in the air, rings, knots
+  and a reunion's lit threads show as ever.
+- **A pounce wins a feather** from each bird that its landing flushes, if that bird knew of no fox
+  when the fox left the ground, its family was still searching just before the landing, it hasn't
+  yet given one in this hunt, and the leap began and landed within the hunt. Nothing else wins one.
+  For three seconds, a line says what came of the pounce.
+- **C, or "Lie low", stops the fox and makes it crouch.** A drag then only rolls the fog, and a tap
+  beyond its leap makes it creep within reach and pounce. It gets up at C or the button again, a
+  steering key, a pounce or the hunt's end.
+- **When time's up,** a panel gives the feathers and the best so far, which the browser remembers.
+  If it can't, or what it holds is damaged, there's no best to begin with. Escape or "Give up" ends
+  a hunt with no result. Either way, the fox hunts by itself again about twelve seconds later.
 
 ## The rules
 
@@ -98,6 +108,13 @@ is tested to play without a fault, but nobody has listened to it.
 
 ## What was decided
 
+The owner has settled these.
+
+- A bird may call at the tick when it first notices the fox, since it acts and then looks.
+- A family at home doesn't search again when fog hides one of it. A bird's card goes by what that
+  bird sees, so it can then read "5 of 6 together".
+- A call's patch is clear only to the viewer. Birds see no farther in it.
+
 The brief leaves these open.
 
 - The fox never catches a bird, since that bird's family could then never stop searching.
@@ -108,6 +125,7 @@ The brief leaves these open.
 - After two minutes with no news of those that it's looking for, a bird goes back to the nest where
   its family began.
 - Shadows of birds, footprints and knots show faintly through the fog, though the meadow is hidden.
+  A hunt takes away the first two.
 
 ## The code
 
