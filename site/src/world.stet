@@ -26,10 +26,12 @@ pub type Input =
   | flush
   | follow_quail
   | follow_fox
+  | start_hunt
+  | give_up
 
 // `followed` is the index of the figure that the camera follows, if it isn't the fox. `hand` is the
 // point that's held down, and `swept_from` is where it was when it last pushed the fog. `heading`
-// is where the keys steer.
+// is where the keys steer, unless the fox has been stopped since one was last pressed.
 pub type World {
   pub readonly field: Field,
   pub readonly camera: Camera,
@@ -38,6 +40,7 @@ pub type World {
   hand: Vec2? = none,
   swept_from: Vec2? = none,
   heading: Vec2 = Vec2.zero(),
+  ignores_keys: Bool = false,
   is_creeping: Bool = false,
 }
 
@@ -93,7 +96,14 @@ fn World.follow_next_quail(edit self) {
 // `aspect` is the window's width over its height.
 pub fn World.resize(edit self, aspect: F32) { @camera.aspect = aspect }
 
+table is_allowed(input: Input, is_hunt_on: Bool) -> Bool {
+  :flush or :follow_quail or :start_hunt | true  => false
+  :give_up                               | false => false
+  _                                      | _     => true
+}
+
 pub fn World.obey(edit self, input: Input) {
+  if not is_allowed(input, @field.is_hunt_on()) { return }
   match input {
     :hold(point) => (@hand, @swept_from) = (point, @swept_from else point)
     :let_go => (@hand, @swept_from) = (none, none)
@@ -108,20 +118,40 @@ pub fn World.obey(edit self, input: Input) {
     :flush => @field.flush()
     :follow_quail => @follow_next_quail()
     :follow_fox => @followed = none
+    :start_hunt => {
+      @followed = none
+      @field.start_hunt()
+      @drop_reins()
+    }
+    :give_up => {
+      @field.give_up()
+      @drop_reins()
+    }
   }
 }
 
+// Whatever is being held down stops leading the fox.
+fn World.drop_reins(edit self) { (@hand, @swept_from, @ignores_keys) = (none, none, true) }
+
 fn World.steer(edit self, heading: Vec2, is_creeping: Bool) {
-  is_released = heading == Vec2.zero() and @heading != Vec2.zero()
+  // Shift comes here too, and so do keys that repeat or are let go.
+  is_pressed = (heading - @heading).dot(heading) > 0
+  if is_pressed { @ignores_keys = false }
+
+  is_released = heading == Vec2.zero() and @is_steered()
   if is_released and not @field.fox.is_about_to_leap() { @field.command(:stand) }
   (@heading, @is_creeping) = (heading, is_creeping)
 }
+
+fn World.is_steered(self) -> Bool { @heading != Vec2.zero() and not @ignores_keys }
 
 pub fn World.step(edit self) {
   // A pounce that's been ordered from close by is allowed to start, even while the fox is steered.
   if not @field.fox.is_about_to_leap() { @lead_fox() }
   if @field.steps % steps_per_sweep == 0 { @sweep_fog() }
+  was_hunt_on = @field.is_hunt_on()
   @field.step()
+  if was_hunt_on and not @field.is_hunt_on() { @drop_reins() }
   @camera.follow(@followed_figure()?.after.at else @field.fox.at(), step_seconds)
 }
 
@@ -142,7 +172,7 @@ fn World.sweep_fog(edit self) {
 fn World.lead_fox(edit self) {
   if @hand is some(point) {
     @field.command(:walk(@camera.place_under(point), @pace()))
-  } else if @heading != Vec2.zero() {
+  } else if @is_steered() {
     @field.command(:walk(@field.fox.at() + @heading.normalize_or_zero() * steering_reach, @pace()))
   }
 }

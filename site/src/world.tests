@@ -202,8 +202,10 @@ fn input_of(kind: u8, x: i8, y: i8) -> Input {
     :flush,
     :follow_quail,
     :follow_fox,
+    :start_hunt,
+    :give_up,
   ]
-  inputs[kind % 11]
+  inputs[kind % 13]
 }
 
 test "whatever the viewer does, the fox stays in one piece and no bird is lost" {
@@ -211,7 +213,7 @@ test "whatever the viewer does, the fox stays in one piece and no bird is lost" 
   var world = World(), dice = random.new(each(0..4))
   population = world.field.figures.size
   for _ in 0..300 {
-    world.obey(input_of(u8(dice.below(11)), i8(dice.below(255) - 127), i8(dice.below(255) - 127)))
+    world.obey(input_of(u8(dice.below(13)), i8(dice.below(255) - 127), i8(dice.below(255) - 127)))
     run(edit world, F32(dice.below(4)) * 0.1)
     hunter = world.field.fox
     expect (hunter.spine[6] - hunter.at()).length() < 3.2
@@ -220,4 +222,85 @@ test "whatever the viewer does, the fox stays in one piece and no bird is lost" 
   }
 
   expect world.field.flock.families.sum(covey => covey.birds.size) == population
+}
+
+// The world just as a hunt begins, with the fox standing still.
+fn hunting() -> World {
+  var world = World()
+  world.obey(:steer(vec2(1, 0), false))
+  world.obey(:steer(vec2(0, 0), false))
+  run(edit world, 10)
+  world.obey(:start_hunt)
+  world
+}
+
+test "a hunt leaves the followed quail, and for two minutes the fox stays where it stopped" {
+  set_time_limit(2m)
+  var world = World()
+  run(edit world, 40)
+  world.obey(:follow_quail)
+  expect world.status().diary is not none and world.status().together > 10
+  world.obey(:start_hunt)
+  expect world.status().diary is none
+  run(edit world, 1)
+  stopped = world.field.fox.at()
+
+  var untouched = copy world
+  for second in 1..120 {
+    expect world.field.is_hunt_on() and not world.status().is_fox_wild
+    if second == 10 { expect world.status().together == 0 }
+    for input in [Input.flush, :follow_quail, :start_hunt] { world.obey(input) }
+    run(edit world, 1)
+    run(edit untouched, 1)
+  }
+
+  expect not world.field.is_hunt_on() and world == untouched
+  expect (world.field.fox.at() - stopped).length() < 0.01
+}
+
+test "a hunt stops a fox that's being led, until something is pressed afresh" {
+  order: Input = each(:hold(vec2(0.9, 0.5)), :tap(vec2(1, 1)), :steer(vec2(1, 1), false))
+  var world = World()
+  world.obey(order)
+  run(edit world, 1)
+  world.obey(:start_hunt)
+
+  // A key repeats, and then one of the two is let go.
+  if order is :steer(_, _) {
+    world.obey(order)
+    world.obey(:steer(vec2(0, 1), false))
+  }
+
+  run(edit world, 2)
+  expect world.field.fox.speed < 0.01
+  world.obey(order)
+  run(edit world, 1)
+  expect world.field.fox.speed > 5
+}
+
+test "however a hunt ends, the meadow carries on, and the fox goes wild twelve seconds later" {
+  set_time_limit(2m)
+  gives_up = each(true, false)
+  var world = hunting()
+  run(edit world, 118)
+  world.obey(:steer(vec2(1, 0), true))
+  run(edit world, 2 - step_seconds / 2)
+  expect world.field.is_hunt_on()
+
+  birds = copy world.field.flock
+  if gives_up { world.obey(:give_up) } else { world.step() }
+  expect not world.field.is_hunt_on() and (world.field.hunt is none) == gives_up
+  if gives_up { expect world.field.flock == birds }
+  run(edit world, 11.9)
+  expect not world.status().is_fox_wild and world.status().together > 200
+  run(edit world, 0.2)
+  expect world.status().is_fox_wild
+}
+
+test "with no hunt on, there's nothing to give up" {
+  var world = World()
+  run(edit world, 20)
+  before = copy world
+  world.obey(:give_up)
+  expect world == before
 }

@@ -8,6 +8,7 @@ import ../rules/spot { Spot, meadow_meters }
 import ./calls { Call }
 import ./flock { Flock }
 import ./fox { Fox, Plan }
+import ./hunt { Hunt }
 import ./instinct { Instinct }
 import ./poses { Figure }
 import ./trails { Trail }
@@ -30,7 +31,8 @@ pub const fright_seconds: F32 = 6
 pub data Fright { at: Vec2, time: F32 }
 
 // `wild_at` is when the fox goes back to hunting by itself, and `flush_at` is when the whole field
-// will next go up. `calm_ticks` is how long the wild fox has had a calm field.
+// will next go up. `calm_ticks` is how long the wild fox has had a calm field. `hunt` is the
+// viewer's latest, unless that was given up.
 pub type Field {
   pub readonly flock: Flock,
   pub readonly fog: Fog,
@@ -41,6 +43,7 @@ pub type Field {
   pub readonly frights: List<Fright> = [],
   pub readonly fox: Fox = Fox(meadow_meters / 2),
   pub readonly steps: Size = 0,
+  pub readonly hunt: Hunt? = none,
   instinct: Instinct = Instinct(),
   wild_at: F32 = 0,
   flush_at: F32? = none,
@@ -64,7 +67,9 @@ pub fn Field.tick_progress(self) -> F32 { F32(@steps % steps_per_tick) / F32(ste
 
 pub fn Field.tick(self) -> Size { @steps / steps_per_tick }
 
-pub fn Field.is_fox_wild(self) -> Bool { @time() >= @wild_at }
+pub fn Field.is_hunt_on(self) -> Bool { @hunt is some(chase) and chase.is_on() }
+
+pub fn Field.is_fox_wild(self) -> Bool { not @is_hunt_on() and @time() >= @wild_at }
 
 pub fn Field.step(edit self) {
   // At each tick, the birds sense the fog that lies on this field and the fox that's in it. Between
@@ -81,7 +86,14 @@ pub fn Field.step(edit self) {
   @steps += 1
   wind.drift(edit @gusts, step_seconds)
   if @fox.step(step_seconds, @time()) { @land_pounce() }
+  @count_down()
   if @steps % steps_per_tick == 0 { @run_tick() }
+}
+
+fn Field.count_down(edit self) {
+  was_on = @is_hunt_on()
+  if edit @hunt is some(chase) { chase.count_down() }
+  if was_on and not @is_hunt_on() { @command(:stand) }
 }
 
 fn Field.run_tick(edit self) {
@@ -101,7 +113,7 @@ fn Field.run_tick(edit self) {
   for edit figure in @figures { figure.catch_up(@flock.families[figure.family]) }
   for id, covey in @flock.families { @trails[id].catch_up(covey) }
   calls.listen(edit @calls, @flock, @time())
-  if @is_fox_wild() { @hunt() }
+  if @is_fox_wild() { @run_wild() }
 }
 
 fn Field.land_pounce(edit self) {
@@ -135,7 +147,7 @@ fn Field.startle(edit self, reach: Int) {
 
 // Once nearly every family is home, a wild fox lets them rest a little, and then starts it all
 // again.
-fn Field.hunt(edit self) {
+fn Field.run_wild(edit self) {
   if @instinct.plan(@fox, @calls, @time()) is some(plan) { @fox.plan = plan }
   is_calm = @flock.together_count() >= flock.family_count * 95 / 100
   @calm_ticks = if is_calm { @calm_ticks + 1 } else { 0 }
@@ -147,6 +159,17 @@ pub fn Field.command(edit self, plan: Plan) {
   @fox.plan = plan
   @wild_at = @time() + @fox.seconds_to_go() + obedience_seconds
   @calm_ticks = 0
+}
+
+pub fn Field.start_hunt(edit self) {
+  @hunt = Hunt()
+  @command(:stand)
+  @flush()
+}
+
+pub fn Field.give_up(edit self) {
+  @hunt = none
+  @command(:stand)
 }
 
 pub fn Field.flush(edit self) { @flush_after(0) }
