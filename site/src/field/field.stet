@@ -85,7 +85,9 @@ pub fn Field.step(edit self) {
 
   @steps += 1
   wind.drift(edit @gusts, step_seconds)
+  was_leaping = @fox.is_leaping()
   if @fox.step(step_seconds, @time()) { @land_pounce() }
+  if not was_leaping and @fox.is_leaping() { @begin_pounce() }
   @count_down()
   if @steps % steps_per_tick == 0 { @run_tick() }
 }
@@ -116,8 +118,14 @@ fn Field.run_tick(edit self) {
   if @is_fox_wild() { @run_wild() }
 }
 
+fn Field.begin_pounce(edit self) {
+  if edit @hunt is some(chase) and chase.is_on() { chase.spring(@flock.families) }
+}
+
 fn Field.land_pounce(edit self) {
+  before = copy @flock.families
   @startle(pounce_reach)
+  if edit @hunt is some(chase) { chase.land(before, @flock.families, @steps) }
   @burst_fog()
 }
 

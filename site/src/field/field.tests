@@ -1,5 +1,6 @@
 import shading
 import ../rules/bird { Bird }
+import ../rules/weather { pea_soup }
 
 pub fn run(edit meadow: Field, seconds: Int) {
   for _ in 0..seconds * steps_per_second { meadow.step() }
@@ -185,4 +186,144 @@ test "every call makes one ring where its caller stands, and nothing else makes 
   }
 
   expect count > 300
+}
+
+// The hunt's cases all happen here, in a fog that's kept from drifting.
+const stage = shading.vec2(50, 50)
+
+fn run_in(edit meadow: Field, mist: Fog, steps: Int) {
+  for _ in 0..steps {
+    meadow.fog = mist
+    meadow.step()
+  }
+}
+
+// The fox faces the stage from this many meters off.
+fn place_fox(edit meadow: Field, gap: F32) { meadow.fox = Fox(stage - shading.vec2(gap, 0)) }
+
+fn eldest(meadow: Field) -> Bird { meadow.flock.families[0].birds[0] }
+
+fn knows_of_fox(meadow: Field) -> Bool { eldest(meadow).known_fox(meadow.tick()) is not none }
+
+// Puts a lost bird that knows of no fox on the stage.
+fn lose_bird(edit meadow: Field) {
+  place_fox(edit meadow, 45)
+  flock.send_eldest(edit meadow.flock, Spot.from_meters(stage))
+  run(edit meadow, 11)
+  expect eldest(meadow).at.meters() == stage and not knows_of_fox(meadow)
+}
+
+fn hunting_near(nest: Vec2) -> Field {
+  var meadow = Field(1)
+  meadow.flock = flock.with_one_family_at(Spot.from_meters(nest))
+  meadow.figures = poses.figures(meadow.flock)
+  meadow.trails = meadow.flock.families.map(covey => Trail(covey))
+  meadow.hunt = Hunt()
+  meadow
+}
+
+fn hunting_lost_bird() -> Field {
+  var meadow = hunting_near(shading.vec2(50, 120))
+  lose_bird(edit meadow)
+  meadow
+}
+
+fn feathers(meadow: Field) -> Int { meadow.hunt?.feathers() else panic("There's no hunt.") }
+
+fn leap(edit meadow: Field) {
+  meadow.command(:spring(meadow.fox.at() + meadow.fox.facing * 6, fox.sprint))
+}
+
+// Stands the fox this far off for a moment, and has it leap as Space does. Returns how many birds
+// it flushed, and how many feathers it won.
+fn pounce_from(edit meadow: Field, gap: F32, mist: Fog = Fog()) -> (Int, Int) {
+  before = feathers(meadow)
+  place_fox(edit meadow, gap)
+  run_in(edit meadow, mist, 2 * steps_per_tick)
+  leap(edit meadow)
+  run_in(edit meadow, mist, 45)
+  outcome = meadow.hunt?.pounces.last() else panic("It hasn't landed.")
+  expect feathers(meadow) == before + outcome.won.size
+  (outcome.flushed, outcome.won.size)
+}
+
+test "a surprised bird gives one feather in each hunt, though it notices the fox in mid-leap" {
+  var meadow = hunting_lost_bird()
+  run_in(edit meadow, Fog(), each(0..steps_per_tick))
+  expect pounce_from(edit meadow, 9) == (1, 1)
+  expect meadow.hunt?.pounces.last()?.landed is some(landed)
+    and eldest(meadow).fox is some(clue)
+    and clue.when * steps_per_tick > landed - 39
+
+  lose_bird(edit meadow)
+  expect pounce_from(edit meadow, 9) == (1, 0)
+
+  lose_bird(edit meadow)
+  meadow.hunt = Hunt()
+  expect pounce_from(edit meadow, 9) == (1, 1)
+}
+
+test "a bird that's 7 m off has seen the fox, unless it's under the thickest fog" {
+  var plain = hunting_lost_bird(), blinded = hunting_lost_bird()
+  expect pounce_from(edit plain, 7) == (1, 0)
+  expect pounce_from(edit blinded, 7, mist: pea_soup()) == (1, 1)
+}
+
+// At 9.6 seconds, the bird would have forgotten by the landing.
+test "a bird that has heard the fox gives no feather until it has forgotten" {
+  (tenths, won) = each((40, 0), (96, 0), (110, 1))
+  var meadow = hunting_lost_bird()
+  place_fox(edit meadow, 13)
+  meadow.command(:walk(stage, fox.sprint))
+  while not knows_of_fox(meadow) { run_in(edit meadow, Fog(), 1) }
+  expect eldest(meadow).fox?.sense == :heard
+
+  place_fox(edit meadow, 45)
+  run_in(edit meadow, Fog(), (tenths - 2) * steps_per_tick)
+
+  // A bird that knows of the fox backs away, so the fox goes by where it now is.
+  gap = 9 - (eldest(meadow).at.meters().x - stage.x)
+  expect pounce_from(edit meadow, gap) == (1, won)
+}
+
+test "a family at roost is safe, though none of it knew of the fox" {
+  var meadow = hunting_near(stage)
+  run_in(edit meadow, pea_soup(), steps_per_second)
+  expect pounce_from(edit meadow, 8, mist: pea_soup()) == (6, 0)
+  covey = meadow.hunt?.sprung_on.first() else panic("It hasn't sprung.")
+  expect covey.birds.all(member => member.fox is none)
+}
+
+test "a bird that's only trodden on gives no feather" {
+  var meadow = hunting_lost_bird()
+
+  // The fox has sprung while this bird was unwary, but somewhere else.
+  expect pounce_from(edit meadow, 45) == (0, 0)
+  place_fox(edit meadow, 1)
+  run_one_tick(edit meadow)
+  expect eldest(meadow).is_flying() and feathers(meadow) == 0
+}
+
+// A leap takes 40 steps.
+test "a leap has to land before time's up" {
+  set_time_limit(2m)
+  (steps_left, won) = each((18, 0), (39, 0), (41, 1))
+  var meadow = hunting_lost_bird()
+  edit chase = meadow.hunt else panic("There's no hunt.")
+  while chase.steps_left > steps_left { chase.count_down() }
+  place_fox(edit meadow, 9)
+  leap(edit meadow)
+  run_in(edit meadow, Fog(), 45)
+  expect eldest(meadow).is_flying() and not meadow.is_hunt_on() and feathers(meadow) == won
+}
+
+test "a leap that began before the hunt, or in the last one, wins nothing" {
+  var meadow = hunting_lost_bird()
+  if each(true, false) { meadow.give_up() }
+  place_fox(edit meadow, 9)
+  leap(edit meadow)
+  run_in(edit meadow, Fog(), 1)
+  meadow.hunt = Hunt()
+  run_in(edit meadow, Fog(), 45)
+  expect meadow.hunt?.pounces.last()?.flushed == 1 and feathers(meadow) == 0
 }

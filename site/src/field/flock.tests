@@ -69,3 +69,16 @@ test "every family comes together again after twenty flushes in a row" {
 }
 
 expect (rebound(-6, 100), rebound(50, 100), rebound(106, 100)) == (14, 50, 86)
+
+// A flock for a hunt's cases. The first family has six birds, and the rest are out of the way.
+pub fn with_one_family_at(nest: Spot) -> Flock {
+  var flock = Flock {
+    families: List.filled_by(family_count, id => Family(4, Spot { x: 23_000, y: 15_000 }, id)),
+  }
+
+  flock.families[0] = Family(6, nest, 0)
+  flock
+}
+
+// Sends the first family's eldest off by itself. It will wait a long time where it lands.
+pub fn send_eldest(edit flock: Flock, to: Spot) { flock.families[0].flush(0, to) }

@@ -45,6 +45,8 @@ pub fn Fox.lift(self) -> F32 {
   if @leap is some(leap) { sin(leap.progress * tau / 2) } else { 0 }
 }
 
+pub fn Fox.is_leaping(self) -> Bool { @leap is not none }
+
 pub fn Fox.is_about_to_leap(self) -> Bool {
   @plan is :spring(on, _) and (on - @at()).length() <= leap_meters
 }
