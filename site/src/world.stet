@@ -28,6 +28,7 @@ pub type Input =
   | follow_fox
   | start_hunt
   | give_up
+  | lie_low_or_get_up
 
 // `followed` is the index of the figure that the camera follows, if it isn't the fox. `hand` is the
 // point that's held down, and `swept_from` is where it was when it last pushed the fog. `heading`
@@ -98,7 +99,7 @@ pub fn World.resize(edit self, aspect: F32) { @camera.aspect = aspect }
 
 table is_allowed(input: Input, is_hunt_on: Bool) -> Bool {
   :flush or :follow_quail or :start_hunt | true  => false
-  :give_up                               | false => false
+  :give_up or :lie_low_or_get_up         | false => false
   _                                      | _     => true
 }
 
@@ -127,6 +128,11 @@ pub fn World.obey(edit self, input: Input) {
       @field.give_up()
       @drop_reins()
     }
+    :lie_low_or_get_up if @field.fox.is_low => @field.get_up()
+    :lie_low_or_get_up => {
+      @field.lie_low()
+      @ignores_keys = true
+    }
   }
 }
 
@@ -136,7 +142,10 @@ fn World.drop_reins(edit self) { (@hand, @swept_from, @ignores_keys) = (none, no
 fn World.steer(edit self, heading: Vec2, is_creeping: Bool) {
   // Shift comes here too, and so do keys that repeat or are let go.
   is_pressed = (heading - @heading).dot(heading) > 0
-  if is_pressed { @ignores_keys = false }
+  if is_pressed {
+    @ignores_keys = false
+    @field.get_up()
+  }
 
   is_released = heading == Vec2.zero() and @is_steered()
   if is_released and not @field.fox.is_about_to_leap() { @field.command(:stand) }
@@ -147,7 +156,7 @@ fn World.is_steered(self) -> Bool { @heading != Vec2.zero() and not @ignores_key
 
 pub fn World.step(edit self) {
   // A pounce that's been ordered from close by is allowed to start, even while the fox is steered.
-  if not @field.fox.is_about_to_leap() { @lead_fox() }
+  if not @field.fox.is_about_to_leap() and not @field.fox.is_low { @lead_fox() }
   if @field.steps % steps_per_sweep == 0 { @sweep_fog() }
   was_hunt_on = @field.is_hunt_on()
   @field.step()
@@ -178,5 +187,5 @@ fn World.lead_fox(edit self) {
 }
 
 fn World.pace(self) -> F32 {
-  if @is_creeping { creep } else { sprint }
+  if @is_creeping or @field.fox.is_low { creep } else { sprint }
 }

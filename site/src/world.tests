@@ -204,8 +204,9 @@ fn input_of(kind: u8, x: i8, y: i8) -> Input {
     :follow_fox,
     :start_hunt,
     :give_up,
+    :lie_low_or_get_up,
   ]
-  inputs[kind % 13]
+  inputs[kind % 14]
 }
 
 test "whatever the viewer does, the fox stays in one piece and no bird is lost" {
@@ -213,11 +214,12 @@ test "whatever the viewer does, the fox stays in one piece and no bird is lost" 
   var world = World(), dice = random.new(each(0..4))
   population = world.field.figures.size
   for _ in 0..300 {
-    world.obey(input_of(u8(dice.below(13)), i8(dice.below(255) - 127), i8(dice.below(255) - 127)))
+    world.obey(input_of(u8(dice.below(14)), i8(dice.below(255) - 127), i8(dice.below(255) - 127)))
     run(edit world, F32(dice.below(4)) * 0.1)
     hunter = world.field.fox
     expect (hunter.spine[6] - hunter.at()).length() < 3.2
       and (hunter.facing.length() - 1).abs() < 0.01
+    expect world.field.is_hunt_on() or not hunter.is_low
     expect world.status().together <= 240 and world.camera.view().top_left.is_finite()
   }
 
@@ -297,10 +299,93 @@ test "however a hunt ends, the meadow carries on, and the fox goes wild twelve s
   expect world.status().is_fox_wild
 }
 
-test "with no hunt on, there's nothing to give up" {
+test "with no hunt on, there's no giving up or lying low" {
   var world = World()
   run(edit world, 20)
   before = copy world
-  world.obey(:give_up)
+  world.obey(each(Input.give_up, Input.lie_low_or_get_up))
   expect world == before
+}
+
+fn lying_low() -> World {
+  var world = hunting()
+  world.obey(:lie_low_or_get_up)
+  run(edit world, 15)
+  world
+}
+
+// Where a place in the meadow is in the window.
+fn point_of(world: World, place: Vec2) -> Vec2 {
+  (place - world.camera.view().top_left) / world.camera.view().size
+}
+
+test "a fox that lies low blinds a bird without a move or a sound, and then creeps up to pounce" {
+  var world = lying_low(), idle = lying_low()
+  lair = world.field.fox.at()
+  target = lair + vec2(0, -10)
+  for _ in 0..3 {
+    for k in 0..=30 {
+      world.obey(:hold(point_of(world, target + vec2(F32(k) * 0.3 - 13, 0))))
+      world.step()
+      idle.step()
+      expect world.field.fox.at() == lair and world.field.fox.as_prowler().noise == 0
+    }
+
+    world.obey(:let_go)
+  }
+
+  run(edit world, 1)
+  run(edit idle, 1)
+  there = Spot.from_meters(target)
+  expect world.field.fog.sight_from(there) < idle.field.fog.sight_from(there) - 100
+  expect world.field.fox.at() == lair and world.field.fox.crouch > 0.99
+
+  prey = lair + vec2(-15, 0)
+  point = point_of(world, prey)
+  for input in [Input.hold(point), :let_go, :tap(point)] { world.obey(input) }
+
+  // Rolling the fog on the way doesn't turn it aside.
+  for k in 0..600 {
+    if world.field.fox.is_leaping() { break }
+    expect world.field.fox.is_low and world.field.fox.as_prowler().noise == 0
+    world.obey(if k < 60 { :hold(vec2(F32(k) / 60, 0.1)) } else { :let_go })
+    world.step()
+  }
+
+  expect world.field.fox.is_leaping() and not world.field.fox.is_low
+  run(edit world, 0.7)
+  expect (world.field.fox.at() - prey).length() < 0.5
+}
+
+test "the fox gets up at a second order, a steering key, a pounce or the end of the hunt" {
+  set_time_limit(2m)
+  order: Input? = each(:lie_low_or_get_up, :steer(vec2(0, 1), true), :pounce, :give_up, none)
+  var world = lying_low()
+  expect world.field.fox.is_low
+  if order is some(input) { world.obey(input) } else { run(edit world, 104.9) }
+  run(edit world, 0.5)
+  expect not world.field.fox.is_low and world.field.fox.crouch < 0.1
+}
+
+test "a running fox stops to lie low, and neither Shift nor a key that was already down gets it up" {
+  var world = hunting()
+  world.obey(:steer(vec2(1, 1), false))
+  run(edit world, 1)
+  world.obey(:lie_low_or_get_up)
+  for heading in [vec2(1, 1), vec2(1, 0), vec2(0, 0)] {
+    world.obey(:steer(heading, false))
+    world.obey(:steer(heading, true))
+    run(edit world, 0.5)
+  }
+
+  expect world.field.fox.is_low and world.field.fox.speed < 0.01
+}
+
+test "a fox that's told to lie low in mid-leap does so where it lands" {
+  var world = hunting()
+  world.obey(:pounce)
+  run(edit world, 0.3)
+  world.obey(:lie_low_or_get_up)
+  run(edit world, 2)
+  expect world.field.fox.is_low and world.field.fox.crouch > 0.99
 }

@@ -95,7 +95,7 @@ pub fn Field.step(edit self) {
 fn Field.count_down(edit self) {
   was_on = @is_hunt_on()
   if edit @hunt is some(chase) { chase.count_down() }
-  if was_on and not @is_hunt_on() { @command(:stand) }
+  if was_on and not @is_hunt_on() { @release_fox() }
 }
 
 fn Field.run_tick(edit self) {
@@ -177,8 +177,20 @@ pub fn Field.start_hunt(edit self) {
 
 pub fn Field.give_up(edit self) {
   @hunt = none
+  @release_fox()
+}
+
+fn Field.release_fox(edit self) {
+  @get_up()
   @command(:stand)
 }
+
+pub fn Field.lie_low(edit self) {
+  @fox.is_low = true
+  @command(:stand)
+}
+
+pub fn Field.get_up(edit self) { @fox.is_low = false }
 
 pub fn Field.flush(edit self) { @flush_after(0) }
 

@@ -19,13 +19,16 @@ data Leap { from: Vec2, to: Vec2, progress: F32 = 0 }
 // How far each joint is behind the last: the shoulders, waist and hips, and then four in the tail.
 const bones: [F32; 7] = [0, 0.6, 0.6, 0.5, 0.5, 0.5, 0.45]
 
-// `stride` is the angle that the legs have reached in their cycle.
+// `stride` is the angle that the legs have reached in their cycle. A fox that `is_low` stays so
+// until it's told otherwise or leaps, and `crouch` is how far down it has got, from 0 to 1.
 pub type Fox {
   pub readonly spine: [Vec2; 7],
   pub readonly facing: Vec2 = vec2(1, 0),
   pub readonly speed: F32 = 0,
   pub readonly stride: F32 = 0,
+  pub readonly crouch: F32 = 0,
   pub plan: Plan = :stand,
+  pub is_low: Bool = false,
   leap: Leap? = none,
 }
 
@@ -71,6 +74,7 @@ pub fn Fox.step(edit self, seconds: F32, time: F32) -> Bool {
   if is_leaping { @soar(seconds) } else { @follow_plan(seconds) }
   @spine[0] = @at().max(vec2(1, 1)).min(meadow_meters - 1)
   @trail_body(seconds, time)
+  @crouch += ((if @is_low and not is_leaping { 1 } else { 0 }) - @crouch) * (1 - exp(-10 * seconds))
   is_leaping and @leap is none
 }
 
@@ -79,7 +83,7 @@ fn Fox.follow_plan(edit self, seconds: F32) {
     :stand => @move(@at(), 0, seconds)
     :walk(to, pace) => @move(to, min(pace, max((to - @at()).length() - 0.8, 0) * 0.9), seconds)
     :spring(on, pace) if not @is_about_to_leap() => @move(on, pace, seconds)
-    :spring(on, _) => (@leap, @plan) = (Leap { from: @at(), to: on }, :stand)
+    :spring(on, _) => (@leap, @plan, @is_low) = (Leap { from: @at(), to: on }, :stand, false)
   }
 }
 
