@@ -4,6 +4,7 @@
 :root {
   --font-heading: "Iowan Old Style", "Palatino Linotype", Palatino, Georgia, serif;
   --glass: rgb(16 22 42 / 0.72);
+  --gold: #ffd66b;
 }
 
 html, body { height: 100%; overflow: hidden; background: #35466b; }
@@ -60,10 +61,22 @@ canvas {
 .diary span { color: #c3cbe0; }
 .diary .present span { color: #a9eab4; }
 
+/* The time left and the feathers won. */
+.score { grid-area: side; justify-self: end; display: flex; gap: 1.1rem; padding: 0.5rem 0.9rem; }
+.score p { display: flex; align-items: center; gap: 0.35rem; margin: 0; font-size: 1.25rem; font-variant-numeric: tabular-nums; white-space: nowrap; }
+.score .urgent { color: #ffab94; }
+.report { margin: 0; padding: 0.35rem 1rem; font: italic 1.25rem var(--font-heading); }
+.won { color: var(--gold); }
+
+@keyframes swell { 30% { scale: 1.18; text-shadow: 0 0 0.8em var(--gold); } }
+@media (prefers-reduced-motion: no-preference) { .won { animation: swell 0.7s ease-out; } }
+
 .foot { grid-area: foot; justify-self: center; display: grid; justify-items: center; gap: 0.5rem; }
 .hint { margin: 0; padding: 0.35rem 0.8rem; font-size: 0.85rem; text-align: center; }
-.tools { display: flex; gap: 0.15rem; padding: 0.3rem; pointer-events: auto; }
+.tools { padding: 0.3rem; pointer-events: auto; }
+.tools, .tools > div { display: flex; flex-wrap: wrap; justify-content: center; gap: 0.15rem; }
 .tools button { color: inherit; }
+.tools [aria-pressed=true] { background: var(--gold); color: #1d2238; }
 
 .notice { position: fixed; inset: 40% 1rem auto; color: white; text-align: center; }
 
@@ -75,10 +88,14 @@ dialog h2 { outline: none; }
   .diary { font-size: 0.75rem; width: 15rem; }
 }
 
-@media (max-width: 27rem) {
-  .tools { flex-wrap: wrap; justify-content: center; max-width: 18.5rem; }
+/* A phone's buttons are large, and have to fit on one row when it's held sideways. */
+@media (max-width: 42rem) {
+  .worded button { padding-inline: 0.45rem; }
+  .worded svg { display: none; }
 }
 
-/* A bird's card takes the room of the tally in a narrow window, and of the hint in a short one. */
-@media (max-width: 36rem) { .overlay:has(.diary) .tally { display: none; } }
+@media (max-width: 33rem) { .tools:has(.worded > :nth-child(3)) { flex-direction: column; } }
+
+/* A card takes the room of the tally in a narrow window, and a bird's that of the hint in a short one. */
+@media (max-width: 36rem) { .overlay:has(.diary, .score) .tally { display: none; } }
 @media (max-height: 25rem) { .overlay:has(.diary) .hint { display: none; } }

@@ -91,6 +91,7 @@ view Page() {
     on.keyup={controls.steer(event, false)}
   >
     <canvas
+      id="meadow"
       role="img"
       aria-label="A foggy meadow, where scattered quail call to each other and a fox prowls"
       tabindex="0"

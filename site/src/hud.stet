@@ -8,6 +8,7 @@ import ./diary { Diary }
 import ./field/flock { family_count }
 import ./keys { Action }
 import ./scene/light
+import ./score { Score }
 import ./sound
 import ./world { Status }
 
@@ -17,9 +18,19 @@ var shows_help = false
 fn perform(action: Action) {
   match action {
     :pounce => controls.send(:pounce)
+    :start_hunt => {
+      controls.send(:start_hunt)
+      return_focus()
+    }
+    :lie_low => controls.send(:lie_low_or_get_up)
     :flush => controls.send(:flush)
     :follow_quail => controls.send(:follow_quail)
-    :follow_fox => controls.send(:follow_fox)
+    :back => {
+      // No quail is followed in a hunt, so only one of these can apply.
+      controls.send(:follow_fox)
+      controls.send(:give_up)
+      return_focus()
+    }
     :zoom_in => controls.send(:zoom(1.5))
     :zoom_out => controls.send(:zoom(1 / 1.5))
     :sound => sound.toggle()
@@ -29,6 +40,9 @@ fn perform(action: Action) {
     }
   }
 }
+
+// The button that was pressed is about to go, and mustn't take the keys with it.
+fn return_focus() { Window.focus("meadow") }
 
 pub fn press(key: KeyEvent) {
   if keys.action_of(key, edit @listener) is some(action) { perform(action) }
@@ -52,11 +66,17 @@ pub view Hud(status: Status) {
       ></progress>
     </header>
     if status.diary is some(page) { <DiaryCard page={page}/> }
+    if status.score is some(so_far) { <ScoreCard so_far={so_far}/> }
     <footer class="foot">
+      <div role="status">
+        if status.report is some(report) {
+          <p key={report.landed} class="report glass" class.won={report.has_won}>{report.words}</p>
+        }
+      </div>
       if status.is_fox_wild {
         <p class="hint glass">"Drag to lead the fox and roll the fog. Tap to pounce."</p>
       }
-      <Tools/>
+      <Tools is_hunt_on={status.score is not none} is_fox_low={status.is_fox_low}/>
     </footer>
   </div>
   <tooltips.Tooltips/>
@@ -71,7 +91,7 @@ view DiaryCard(page: Diary) {
   >
     <header>
       <hgroup><h2>{page.name}</h2><p>"{page.doing} · {page.count}"</p></hgroup>
-      <IconButton label="Back to the fox" action={:follow_fox}><Icon name={icons.x}/></IconButton>
+      <IconButton label="Back to the fox" action={:back}><Icon name={icons.x}/></IconButton>
     </header>
     <ul>
       for entry in page.relatives {
@@ -82,23 +102,49 @@ view DiaryCard(page: Diary) {
   </aside>
 }
 
-view Tools() {
+view ScoreCard(so_far: Score) {
+  <aside class="score glass" aria-label="The hunt">
+    <p role="timer" aria-label="Time left" class.urgent={so_far.is_nearly_over}>
+      <Icon name={icons.timer}/>{so_far.time_left}
+    </p>
+    // A new key plays the animation again.
+    <p key={so_far.feathers} class="feathers" class.won={so_far.feathers > 0}>
+      <Icon name={icons.feather}/>{score.in_feathers(so_far.feathers)}
+    </p>
+  </aside>
+}
+
+view Tools(is_hunt_on: Bool, is_fox_low: Bool) {
   <div class="tools glass">
-    <button class="ghost" on.click={perform(:flush)}>
-      <Icon name={icons.bird}/>"Flush the field"
-    </button>
-    <button class="ghost" on.click={perform(:follow_quail)}>
-      <Icon name={icons.footprints}/>"Follow a quail"
-    </button>
-    <IconButton label="Zoom out" action={:zoom_out}><Icon name={icons.zoom_out}/></IconButton>
-    <IconButton label="Zoom in" action={:zoom_in}><Icon name={icons.zoom_in}/></IconButton>
-    <IconButton
-      label={if sound.is_on { "Turn sound off" } else { "Turn sound on" }}
-      action={:sound}
-    >
-      <Icon name={if sound.is_on { icons.volume_2 } else { icons.volume_x }}/>
-    </IconButton>
-    <IconButton label="Help" action={:help}><Icon name={icons.info}/></IconButton>
+    <div class="worded">
+      if is_hunt_on {
+        <button class="ghost" aria-pressed={is_fox_low} on.click={perform(:lie_low)}>
+          <Icon name={icons.arrow_down_to_line}/>"Lie low"
+        </button>
+        <button class="ghost" on.click={perform(:back)}><Icon name={icons.flag}/>"Give up"</button>
+      } else {
+        <button class="ghost" on.click={perform(:start_hunt)}>
+          <Icon name={icons.feather}/>"Start a hunt"
+        </button>
+        <button class="ghost" on.click={perform(:flush)}>
+          <Icon name={icons.bird}/>"Flush the field"
+        </button>
+        <button class="ghost" on.click={perform(:follow_quail)}>
+          <Icon name={icons.footprints}/>"Follow a quail"
+        </button>
+      }
+    </div>
+    <div>
+      <IconButton label="Zoom out" action={:zoom_out}><Icon name={icons.zoom_out}/></IconButton>
+      <IconButton label="Zoom in" action={:zoom_in}><Icon name={icons.zoom_in}/></IconButton>
+      <IconButton
+        label={if sound.is_on { "Turn sound off" } else { "Turn sound on" }}
+        action={:sound}
+      >
+        <Icon name={if sound.is_on { icons.volume_2 } else { icons.volume_x }}/>
+      </IconButton>
+      <IconButton label="Help" action={:help}><Icon name={icons.info}/></IconButton>
+    </div>
   </div>
 }
 
@@ -120,6 +166,18 @@ view Help() {
       "You are the fox. Hold the pointer down to lead it, or steer with the arrow keys. Birds hear a "
       "running fox and fall silent, so creep up on them by holding close to it, or with Shift. Drag "
       "to roll the fog: the thicker it lies on a bird, the less that bird can see."
+    </p>
+    <h3>"A hunt by ear"</h3>
+    <p>
+      "A hunt gives you two minutes to win feathers. Birds on the ground are hidden, except where a "
+      "call clears the fog. Pounce beside a lost bird that knew of no fox as you sprang, and it "
+      "leaves you a feather. Each bird has only one to give, and a family that's together is safe."
+    </p>
+    <p>
+      "To surprise a bird, creep, since it hears you run or leap from far off. It sees a little "
+      "farther than you can leap, so spring early and land just short of it. Or lie low, drag the "
+      "fog over it to blind it, and tap it to creep up and pounce. A bird with a red mark of alarm "
+      "knows of you, and takes ten seconds to forget."
     </p>
     <shortcuts.Sheet commands={keys.commands}/>
     <button class="primary" on.click={@shows_help = false}>"Back to the meadow"</button>

@@ -85,7 +85,9 @@ test "no button takes the keys from the meadow by a click, or makes the fox poun
   var view = Viewing()
   view.tab.press("q")
   view.skip(1s)
-  expect view.tab.count(css("button")) == buttons.size
+
+  // The other one starts a hunt, and is tried in hunting.tests.
+  expect view.tab.count(css("button")) == buttons.size + 1
   for label in buttons {
     if is_by_mouse { view.tab.click(label) } else { view.tab.press_in(label, "space") }
     view.skip(500ms)
@@ -168,7 +170,7 @@ test "in a short window, the help opens at its beginning" {
 test "in a window of any shape, all the words are on the screen and none covers another" {
   set_time_limit(5m)
   view = at_its_fullest()
-  for width in [320, 432, 433, 568, 577, 740, 1280] {
+  for width in [320, 432, 433, 529, 568, 577, 740, 1280] {
     for height in [320, 360, 400, 401, 568, 800] {
       if max(width, height) < 568 { continue }  // No phone is that small.
       view.tab.resize(width, height)

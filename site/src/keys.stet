@@ -2,13 +2,25 @@
 import shading { Vec2, vec2 }
 import widgets/shortcuts { Command, Listener }
 
-pub type Action = pounce | flush | follow_quail | follow_fox | zoom_in | zoom_out | sound | help
+pub type Action =
+  | pounce
+  | start_hunt
+  | lie_low
+  | flush
+  | follow_quail
+  | back
+  | zoom_in
+  | zoom_out
+  | sound
+  | help
 
 pub const commands: List<Command<Action>> = [
   Command { id: :pounce, label: "Pounce", keys: "space" },
+  Command { id: :start_hunt, label: "Start a hunt", keys: "h" },
+  Command { id: :lie_low, label: "Lie low in a hunt", keys: "c" },
   Command { id: :flush, label: "Flush the field", keys: "f" },
   Command { id: :follow_quail, label: "Follow a quail", keys: "q" },
-  Command { id: :follow_fox, label: "Back to the fox", keys: "escape" },
+  Command { id: :back, label: "Back to the fox, or give up a hunt", keys: "escape" },
   Command { id: :zoom_in, label: "Zoom in", keys: "=" },
   Command { id: :zoom_out, label: "Zoom out", keys: "-" },
   Command { id: :sound, label: "Sound on or off", keys: "m" },

@@ -1,9 +1,11 @@
 // Each action, with what its key types on an English keyboard, without Shift and with it.
 const presses: List<(Action, Text, Text)> = [
   (:pounce, " ", " "),
+  (:start_hunt, "h", "H"),
+  (:lie_low, "c", "C"),
   (:flush, "f", "F"),
   (:follow_quail, "q", "Q"),
-  (:follow_fox, "Escape", "Escape"),
+  (:back, "Escape", "Escape"),
   (:zoom_in, "=", "+"),
   (:zoom_out, "-", "_"),
   (:sound, "m", "M"),

@@ -7,14 +7,15 @@ import ./field/trails
 import ./scene/feathers
 import ./scene/ink
 import ./scene/light
-import ./world { World }
+import ./world { Input, World }
 
 pub const window_size: Vec2 = vec2(800, 500)
 
 pub type Viewing { pub tab: BrowserTab, pub twin: World }
 
-pub fn Viewing.new() -> Viewing {
+pub fn Viewing.new(has_touch: Bool = false) -> Viewing {
   tab = open_blank_tab()
+  if has_touch { tab.add_touch_screen() }
   tab.add_gpu()
   tab.resize(800, 500)
   tab.set_frame_rate(4)
@@ -70,6 +71,12 @@ pub fn Viewing.hold(edit self, point: Vec2, is_drag: Bool = false) {
 pub fn Viewing.let_go(edit self) {
   @tab.pointer_up()
   @twin.obey(:let_go)
+}
+
+// Presses a key in the page, and gives its twin the Input that the key stands for.
+pub fn Viewing.press(edit self, key: Str, input: Input) {
+  @tab.press(key)
+  @twin.obey(input)
 }
 
 // Clicks on the whole pixel that's nearest to a place in the meadow.

@@ -7,6 +7,7 @@ import ./field/field { Field, step_seconds }
 import ./field/fox { creep, sprint }
 import ./field/poses { Figure }
 import ./field/wind { Gust }
+import ./score { Report, Score }
 
 const steps_per_sweep = 5
 
@@ -53,8 +54,8 @@ pub fn World.new() -> World {
   World { camera: Camera(meadow.fox.at()), field: meadow }
 }
 
-// What the page says in words.
-pub data Status { together: Size, is_fox_wild: Bool, diary: Diary? }
+// What the page says in words. It has a `score` while a hunt is on.
+pub data Status { together: Size, is_fox_wild: Bool, is_fox_low: Bool, diary: Diary?, score: Score?, report: Report? }
 
 pub fn World.status(self) -> Status {
   diary = @followed_figure().map(bird => {
@@ -62,7 +63,9 @@ pub fn World.status(self) -> Status {
     Diary(bird.family, covey.birds[bird.rank], covey.home, covey.now)
   })
 
-  Status { together: @field.flock.together_count(), is_fox_wild: @field.is_fox_wild(), diary }
+  Status { together: @field.flock.together_count(), is_fox_wild: @field.is_fox_wild(), is_fox_low: @field.fox.is_low, diary,
+    score: if @field.hunt is some(chase) and chase.is_on() { Score(chase) } else { none },
+    report: if @field.hunt is some(chase) { score.report(chase, @field.steps) } else { none } }
 }
 
 pub fn World.followed_figure(self) -> Figure? { @field.figures[try @followed] }

@@ -17,13 +17,13 @@ const soot = rgb(0.035, 0.018, 0.018)
 const girths: [F32; 7] = [0.36, 0.33, 0.37, 0.15, 0.33, 0.33, 0.05]
 
 // `reach` is how far the paws are from under the body, ahead or behind.
-data Pelt { spine: [Vec2; 7], facing: Vec2, reach: F32, lift: F32 }
+data Pelt { spine: [Vec2; 7], facing: Vec2, reach: F32, lift: F32, crouch: F32 }
 
 pub fn draw(edit pass: RenderPass, hunter: Fox, veil: Texture, lighting: Light) {
   reach = sin(hunter.stride) * saturate(hunter.speed) * (0.38 + hunter.speed * 0.03)
   pass.draw_quads(
     gpu.Buffer.of([
-      Pelt { spine: hunter.spine, facing: hunter.facing, reach, lift: hunter.lift() },
+      Pelt { spine: hunter.spine, facing: hunter.facing, reach, lift: hunter.lift(), crouch: hunter.crouch },
     ]),
     :premultiplied,
     pelt => Quad.square(pelt.spine[2], 4 * pelt.size(lighting)),
@@ -31,8 +31,9 @@ pub fn draw(edit pass: RenderPass, hunter: Fox, veil: Texture, lighting: Light) 
   )
 }
 
-// A leaping fox is nearer to the viewer. It's also drawn larger from afar, so it can't be mislaid.
-fn Pelt.size(self, lighting: Light) -> F32 { 1 + @lift * 0.3 + lighting.remoteness() * 0.9 }
+// A leaping fox is nearer to the viewer, and a crouching one is farther. It's also drawn larger from
+// afar, so it can't be mislaid.
+fn Pelt.size(self, lighting: Light) -> F32 { 1 + @lift * 0.3 - @crouch * 0.1 + lighting.remoteness() * 0.9 }
 
 fn Pelt.paint(self, place: Vec2, veil: Texture, lighting: Light) -> Rgba {
   at = @spine[2] + (place - @spine[2]) / @size(lighting)
@@ -42,8 +43,8 @@ fn Pelt.paint(self, place: Vec2, veil: Texture, lighting: Light) -> Rgba {
   lit = fur * (lighting.sky.sun * 0.5 + 0.35).opaque()
 
   fog = veil.sample(lighting.uv_of(place))
-  lapping = smoothstep(-0.25, 0.1, @outline(at)) * 0.22 * (1 - @lift)
-  shadow = cover(@outline(at + lighting.sunward * (0.2 + @lift)), 0.7) * 0.4
+  lapping = smoothstep(-0.25, 0.1, @outline(at)) * (0.22 + @crouch * 0.3) * (1 - @lift) + @crouch * 0.15
+  shadow = cover(@outline(at + lighting.sunward * (0.2 + @lift - @crouch * 0.2)), 0.7) * 0.4
   lit.mix(lit * (1 - fog.a) + fog * lit.a, lapping) + black.with_alpha(shadow) * (1 - lit.a)
 }
 
@@ -57,12 +58,13 @@ fn Pelt.outline(self, at: Vec2) -> F32 {
   nearest
 }
 
-// A fox trots, so opposite corners move together. In a leap, it stretches out fore and aft.
+// A fox trots, so opposite corners move together. In a leap, it stretches out fore and aft, and
+// to crouch it lays its forepaws beside its head.
 fn Pelt.legs(self, at: Vec2) -> F32 {
   fore = ink.seen_facing(at - @spine[0], @facing)
   hind = ink.seen_facing(at - @spine[2], (@spine[1] - @spine[2]).normalize_or_zero())
   min(
-    leg(fore, mix(0.15 + @reach * shading.sign(fore.y), 1.05, @lift)),
+    leg(fore, mix(0.15 + @crouch * 0.7 + @reach * shading.sign(fore.y), 1.05, @lift)),
     leg(hind, mix(-0.1 - @reach * shading.sign(hind.y), -1, @lift)),
   )
 }
@@ -87,7 +89,7 @@ fn Pelt.head(self, under: Rgba, place: Vec2, blur: F32) -> Rgba {
   at = vec2(seen.x, seen.y.abs())
   cheeks = taper(at, vec2(0.4, 0.04), vec2(0.02, 0.3), 0.08, 0.11)
   skull = min(oval(at, vec2(0.32, 0.31)), taper(at, vec2(0.1, 0), vec2(0.66, 0), 0.21, 0.05))
-  ear = taper(at, vec2(-0.08, 0.21), vec2(-0.36, 0.5), 0.15, 0.02)
+  ear = taper(at, vec2(-0.08, 0.21), vec2(-0.36, 0.5).mix(vec2(-0.5, 0.26), @crouch), 0.15, 0.02)
 
   var paint = over(under, russet * 0.5, cover(skull - 0.04, 0.2) * under.a * 0.6)
   paint = over(paint, cream, cover(cheeks, blur))

@@ -1,0 +1,161 @@
+// A hunt, as it's played on the page.
+import shading { Vec2, vec2 }
+import test_tabs { BrowserTab, css, role }
+import ./viewing { Viewing }
+
+with test_tabs
+
+fn score_card(view: Viewing) -> List<Text> { view.tab.texts(css(".score p")) }
+
+fn report(view: Viewing) -> List<Text> { view.tab.texts(css(".report")) }
+
+fn is_low(view: Viewing) -> Bool { view.tab.attribute("Lie low", "aria-pressed") == "true" }
+
+// By the time that this returns, the birds near the fox have landed and forgotten it.
+fn hunting(has_touch: Bool = false) -> Viewing {
+  var view = Viewing(has_touch: has_touch)
+  view.skip(10s)
+  view.press("h", :start_hunt)
+  view.skip(16s)
+  view
+}
+
+test "H closes a quail's card and starts the clock, and Escape gives up" {
+  set_time_limit(5m)
+  var view = Viewing()
+  view.tab.press("q")
+  view.skip(1s)
+  expect view.tab.count(css(".diary")) == 1 and score_card(view).is_empty()
+  view.tab.press("h")
+  view.skip(500ms)
+  expect view.tab.count(css(".diary")) == 0 and score_card(view) == ["2:00", "0 feathers"]
+
+  view.skip(15s)
+  for key in ["f", "q", "h"] { view.tab.press(key) }
+  view.skip(1s)
+  expect view.tab.count(css(".diary")) == 0 and score_card(view) == ["1:44", "0 feathers"]
+  expect view.tab.texts(css(".tools button"))[..2] == ["Lie low", "Give up"]
+
+  // The help's own Escape isn't for the hunt.
+  view.tab.press("?")
+  expect view.tab.has_text(role(:dialog), "To surprise a bird")
+  view.tab.press("escape")
+  view.skip(1s)
+  expect score_card(view) == ["1:43", "0 feathers"]
+
+  view.tab.press("escape")
+  view.skip(500ms)
+  expect score_card(view).is_empty() and not view.tab.is_visible(role(:dialog))
+  expect view.tab.is_visible("Start a hunt")
+}
+
+test "a hunt's buttons work by mouse, touch or Space, and leave the keys with the meadow" {
+  set_time_limit(5m)
+  way = each("mouse", "touch", "keys")
+  var view = Viewing(has_touch: way == "touch")
+  view.skip(1s)
+  for label in ["Start a hunt", "Lie low", "Lie low", "Give up"] {
+    was_low = label == "Lie low" and is_low(view)
+    match way {
+      "mouse" => view.tab.click(label)
+      "touch" => view.tab.tap(label)
+      else => view.tab.press_in(label, "space")
+    }
+
+    view.skip(1s)
+    expect report(view).is_empty() and score_card(view).is_empty() == (label == "Give up")
+    if label == "Lie low" { expect is_low(view) != was_low }
+    if label != "Lie low" or way != "keys" { expect view.tab.is_focused(css("canvas")) }
+  }
+}
+
+test "C makes the fox crouch, even with a key held, and a fresh steering key gets it up" {
+  set_time_limit(5m)
+  var view = hunting()
+  view.pass_to_fox(500ms)
+  back = view.twin.field.fox.spine[1]
+  standing = view.color_at(back)
+  view.press("c", :lie_low_or_get_up)
+  view.pass_to_fox(1s)
+
+  // It sinks into the fog, which is bluer than it is.
+  expect is_low(view) and view.color_at(back).b > standing.b + 20
+
+  view.tab.key_down("right")
+  view.skip(500ms)
+  expect not is_low(view)
+  view.tab.press("c")
+  view.tab.key_repeat("right")
+  view.skip(500ms)
+  expect is_low(view)
+}
+
+// Where to tap so as to land just short of a lost bird that's near, and knows of no fox.
+fn beside_prey(view: Viewing) -> Vec2? {
+  (meadow, from) = (view.twin.field, view.twin.field.fox.at())
+  prey = try meadow.flock.families
+    .filter(covey => covey.home is none)
+    .flat_map(covey => covey.birds)
+    .first_where(member => {
+      member.act == :keep_still
+        and member.known_fox(meadow.tick()) is none
+        and (member.at.meters() - from).length() < 9.6
+    })
+
+  from + (prey.at.meters() - from).normalize_or_zero() * 6.3
+}
+
+// Leaps at such a bird, and returns a quarter of a second after the landing.
+fn win_feather(edit view: Viewing) {
+  view.tap(view.pass_until(beside_prey))
+  view.skip(1s)
+}
+
+test "a line says for three seconds what came of a pounce, and the card counts the feathers" {
+  set_time_limit(5m)
+  var view = hunting()
+  win_feather(edit view)
+  pounce = view.twin.field.hunt?.pounces.last() else panic("It hasn't landed.")
+  expect pounce.won.size == 1 and score_card(view)[1] == "1 feather"
+  expect report(view) == ["{pounce.flushed} flushed, 1 feather"]
+  view.skip(2500ms)
+  expect report(view).size == 1
+  view.skip(250ms)
+  expect report(view).is_empty()
+
+  // Every bird near by has heard that leap.
+  view.tab.press("space")
+  view.skip(1s)
+  expect report(view)[0].ends_with(" flushed, 0 feathers") and score_card(view)[1] == "1 feather"
+}
+
+fn expect_fit(tab: BrowserTab, target: Str) {
+  for (width, height) in [(320, 568), (390, 844), (568, 320), (577, 360), (844, 390)] {
+    tab.resize(width, height)
+    boxes = tab.bounding_boxes(css(target)).filter(box => box.width > 0.0)
+    expect not boxes.is_empty()
+    for k, box in boxes {
+      expect box.x >= 0.0 and box.x + box.width <= F64(width)
+      expect box.y >= 0.0 and box.y + box.height <= F64(height)
+      expect not boxes[..k].any(other => other.overlaps(box))
+    }
+  }
+}
+
+test "the way into a hunt, and the hunt itself, fit a phone either way up" {
+  set_time_limit(5m)
+  var view = Viewing(has_touch: true)
+  while view.tab.count(css(".diary li")) < 7 {
+    view.tab.press("q")
+    view.skip(250ms)
+  }
+
+  expect_fit(view.tab, ".glass")
+  expect_fit(view.tab, "button")
+  view.tab.tap("Start a hunt")
+  view.tab.press("space")
+  view.skip(1s)
+  expect report(view).size == 1
+  expect_fit(view.tab, ".glass")
+  expect_fit(view.tab, "button")
+}
