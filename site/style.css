@@ -82,6 +82,12 @@ canvas {
 
 dialog h2 { outline: none; }
 
+.ending { width: 24rem; text-align: center; }
+.ending p { margin: 0.25rem 0; }
+.ending .haul { display: flex; justify-content: center; align-items: center; gap: 0.5rem; font: italic 2.25rem var(--font-heading); }
+.ending .won { color: var(--gold); }
+.ending footer { display: flex; flex-wrap: wrap; justify-content: center; gap: 0.5rem; margin-top: 1rem; }
+
 @media (max-width: 36rem), (max-height: 25rem) {
   .overlay { padding: 0.5rem; }
   .tally h1, .diary h2 { font-size: 1.05rem; }

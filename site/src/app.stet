@@ -63,6 +63,10 @@ fn animate(edit place: World, canvas: HTMLCanvasElement, started: F64) {
     spend(edit place, edit unspent)
     picture.draw(canvas, place)
     latest = place.status()
+    if latest.final_feathers is some(feathers) and @status?.final_feathers is none {
+      hud.end_hunt(feathers)
+    }
+
     if @status != latest { @status = latest }
   }
 }

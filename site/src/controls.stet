@@ -41,6 +41,12 @@ pub fn release_keys() {
   send(:steer(Vec2.zero(), false))
 }
 
+// The same for the pointer, which a dialog can take away in the middle of a drag.
+pub fn release_fingers() {
+  @fingers = Fingers()
+  send(:let_go)
+}
+
 task release_keys_on_blur {
   loop {
     await Window.wait_for(["blur"])

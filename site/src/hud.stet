@@ -1,8 +1,10 @@
 // The words and buttons that lie over the picture.
 import icons { Icon }
+import storage
 import widgets/dialog
 import widgets/shortcuts
 import widgets/tooltips
+import ./best { Best, Feathers, Verdict }
 import ./controls
 import ./diary { Diary }
 import ./field/flock { family_count }
@@ -14,13 +16,16 @@ import ./world { Status }
 
 var listener = shortcuts.Listener()
 var shows_help = false
+var verdict: Verdict? = none
+
+live saved_best = storage.slot("best", Best {}, shows_notice: false)
 
 fn perform(action: Action) {
   match action {
     :pounce => controls.send(:pounce)
     :start_hunt => {
       controls.send(:start_hunt)
-      return_focus()
+      return_to_meadow()
     }
     :lie_low => controls.send(:lie_low_or_get_up)
     :flush => controls.send(:flush)
@@ -29,7 +34,7 @@ fn perform(action: Action) {
       // No quail is followed in a hunt, so only one of these can apply.
       controls.send(:follow_fox)
       controls.send(:give_up)
-      return_focus()
+      return_to_meadow()
     }
     :zoom_in => controls.send(:zoom(1.5))
     :zoom_out => controls.send(:zoom(1 / 1.5))
@@ -42,7 +47,18 @@ fn perform(action: Action) {
 }
 
 // The button that was pressed is about to go, and mustn't take the keys with it.
-fn return_focus() { Window.focus("meadow") }
+fn return_to_meadow() {
+  @verdict = none
+  Window.focus("meadow")
+}
+
+// Call this once, when a hunt has run its full time.
+pub fn end_hunt(feathers: Size) {
+  controls.release_keys()
+  controls.release_fingers()
+  @shows_help = false
+  @verdict = @saved_best.change(it => it.enter(Feathers(feathers)))
+}
 
 pub fn press(key: KeyEvent) {
   if keys.action_of(key, edit @listener) is some(action) { perform(action) }
@@ -81,6 +97,7 @@ pub view Hud(status: Status) {
   </div>
   <tooltips.Tooltips/>
   if @shows_help { <Help/> }
+  if @verdict is some(verdict) { <Ending outcome={verdict}/> }
 }
 
 view DiaryCard(page: Diary) {
@@ -152,6 +169,33 @@ view IconButton(label: Str, action: Action, children: view()) {
   <button class="ghost icon" aria-label={label} data-tip={label} on.click={perform(action)}>
     children()
   </button>
+}
+
+// The viewer may still be pouncing as this opens, so neither Space nor a tap outside it closes it.
+view Ending(outcome: Verdict) {
+  <dialog.AlertDialog
+    class="ending"
+    aria-label="Time's up"
+    on.close={return_to_meadow()}
+    on.keydown={
+      // The other shortcuts would take Escape and Space from the dialog.
+      if event.key is "h" | "H" { press(event) }
+    }
+  >
+    <h2 tabindex="-1" autofocus>"Time's up"</h2>
+    <p class="haul" class.won={outcome.feathers > 0}>
+      <Icon name={icons.feather}/>{score.in_feathers(outcome.feathers)}
+    </p>
+    <p>{outcome.standing.words()}</p>
+    <p>
+      "Best so far: {score.in_feathers(outcome.best)}"
+      if @saved_best.has_failed { ", which this browser couldn't save" }
+    </p>
+    <footer>
+      <button class="primary" on.click={perform(:start_hunt)}>"Hunt again"</button>
+      <button on.click={return_to_meadow()}>"Back to watching"</button>
+    </footer>
+  </dialog.AlertDialog>
 }
 
 view Help() {

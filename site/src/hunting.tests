@@ -1,6 +1,6 @@
 // A hunt, as it's played on the page.
 import shading { Vec2, vec2 }
-import test_tabs { BrowserTab, css, role }
+import test_tabs { BrowserTab, css, role, wait }
 import ./viewing { Viewing }
 
 with test_tabs
@@ -158,4 +158,98 @@ test "the way into a hunt, and the hunt itself, fit a phone either way up" {
   expect report(view).size == 1
   expect_fit(view.tab, ".glass")
   expect_fit(view.tab, "button")
+}
+
+fn ending(view: Viewing) -> List<Text> { view.tab.texts(css(".ending p")) }
+
+fn saved_best(view: Viewing) -> Text? { view.tab.stored(:local, "best") }
+
+// The page in a small window, where a whole hunt passes sooner.
+fn with_best(saved: Str?) -> Viewing {
+  var view = Viewing(has_touch: true)
+  view.tab.resize(320, 320)
+  view.tab.store(:local, "best", saved)
+  view.tab.reload()
+  wait(1s)
+  view
+}
+
+test "after two minutes a panel gives the result, whatever the viewer is doing just then" {
+  set_time_limit(10m)
+  var view = with_best(`{"feathers":3}`)
+  view.tab.press("h")
+  wait(119500ms)
+  expect score_card(view) == ["0:01", "0 feathers"] and ending(view).is_empty()
+  view.tab.key_down("left")
+  view.tab.finger_down(css("canvas"), 30.0, 100.0)
+  wait(1s)
+  view.tab.finger_up()
+  view.tab.key_up("left")
+  view.tab.press("space")
+  expect ending(view) == ["0 feathers", "That doesn't beat your best.", "Best so far: 3 feathers"]
+  expect_fit(view.tab, ".ending")
+  expect_fit(view.tab, ".ending button")
+
+  view.tab.tap("Back to watching")
+  wait(10s)
+  expect ending(view).is_empty() and view.tab.count(css(".hint")) == 0
+  wait(2500ms)
+  expect view.tab.count(css(".hint")) == 1 and view.tab.is_focused(css("canvas"))
+
+  // The finger that was down has been forgotten, so the next is a tap and not a pinch.
+  view.tab.tap("Start a hunt")
+  view.tab.finger_down(css("canvas"), 430.0, 200.0, finger: 2)
+  view.tab.finger_up(finger: 2)
+  wait(1500ms)
+  expect report(view).size == 1
+}
+
+test "a new best is remembered, and a hunt that's given up counts for nothing" {
+  set_time_limit(10m)
+  var view = hunting()
+  view.tab.store(:local, "best", `{"feathers":0}`)
+  win_feather(edit view)
+  view.press("escape", :give_up)
+  view.skip(1s)
+  expect ending(view).is_empty() and saved_best(view) == `{"feathers":0}`
+
+  view.press("h", :start_hunt)
+  view.skip(16s)
+  expect score_card(view) == ["1:44", "0 feathers"]
+  win_feather(edit view)
+  expect view.twin.status().score?.feathers == 1
+
+  // The panel takes the place of the help.
+  view.tab.resize(320, 320)
+  view.tab.press("?")
+  wait(104s)
+  expect ending(view) == ["1 feather", "A new best! It beats 0.", "Best so far: 1 feather"]
+  view.tab.press("h")
+  wait(1s)
+  expect view.tab.count(css("dialog")) == 0 and score_card(view)[1] == "0 feathers"
+
+  view.tab.reload()
+  wait(1s)
+  view.tab.press("h")
+  wait(121s)
+  expect ending(view) == ["0 feathers", "That doesn't beat your best.", "Best so far: 1 feather"]
+}
+
+test "hunts work when the saved best is damaged, and nothing more can be saved" {
+  set_time_limit(10m)
+  var view = with_best(`{"feathers":-`)
+  view.tab.set_storage_full(true)
+  view.tab.tap("Start a hunt")
+  wait(121s)
+  unsaved = "Best so far: 0 feathers, which this browser couldn't save"
+  expect ending(view) == ["0 feathers", "There was no best to beat, so this hunt sets it.", unsaved]
+  expect_fit(view.tab, ".ending")
+
+  // The best is still known for the rest of this visit.
+  view.tab.resize(320, 320)
+  view.tab.press_in("Hunt again", "space")
+  wait(121s)
+  expect ending(view)[..2] == ["0 feathers", "That equals your best, but doesn't beat it."]
+  view.tab.press("escape")
+  expect ending(view).is_empty()
 }

@@ -54,8 +54,17 @@ pub fn World.new() -> World {
   World { camera: Camera(meadow.fox.at()), field: meadow }
 }
 
-// What the page says in words. It has a `score` while a hunt is on.
-pub data Status { together: Size, is_fox_wild: Bool, is_fox_low: Bool, diary: Diary?, score: Score?, report: Report? }
+// What the page says in words. It has a `score` while a hunt is on, and `final_feathers` from when
+// one runs out of time until the next begins.
+pub data Status {
+  together: Size,
+  is_fox_wild: Bool,
+  is_fox_low: Bool,
+  diary: Diary?,
+  score: Score?,
+  report: Report?,
+  final_feathers: Size?,
+}
 
 pub fn World.status(self) -> Status {
   diary = @followed_figure().map(bird => {
@@ -63,9 +72,15 @@ pub fn World.status(self) -> Status {
     Diary(bird.family, covey.birds[bird.rank], covey.home, covey.now)
   })
 
-  Status { together: @field.flock.together_count(), is_fox_wild: @field.is_fox_wild(), is_fox_low: @field.fox.is_low, diary,
+  Status {
+    together: @field.flock.together_count(),
+    is_fox_wild: @field.is_fox_wild(),
+    is_fox_low: @field.fox.is_low,
+    diary,
     score: if @field.hunt is some(chase) and chase.is_on() { Score(chase) } else { none },
-    report: if @field.hunt is some(chase) { score.report(chase, @field.steps) } else { none } }
+    report: if @field.hunt is some(chase) { score.report(chase, @field.steps) } else { none },
+    final_feathers: if @field.is_hunt_on() { none } else { @field.hunt?.feathers() },
+  }
 }
 
 pub fn World.followed_figure(self) -> Figure? { @field.figures[try @followed] }

@@ -23,7 +23,13 @@ pub fn draw(edit pass: RenderPass, hunter: Fox, veil: Texture, lighting: Light) 
   reach = sin(hunter.stride) * saturate(hunter.speed) * (0.38 + hunter.speed * 0.03)
   pass.draw_quads(
     gpu.Buffer.of([
-      Pelt { spine: hunter.spine, facing: hunter.facing, reach, lift: hunter.lift(), crouch: hunter.crouch },
+      Pelt {
+        spine: hunter.spine,
+        facing: hunter.facing,
+        reach,
+        lift: hunter.lift(),
+        crouch: hunter.crouch,
+      },
     ]),
     :premultiplied,
     pelt => Quad.square(pelt.spine[2], 4 * pelt.size(lighting)),
@@ -31,9 +37,11 @@ pub fn draw(edit pass: RenderPass, hunter: Fox, veil: Texture, lighting: Light) 
   )
 }
 
-// A leaping fox is nearer to the viewer, and a crouching one is farther. It's also drawn larger from
-// afar, so it can't be mislaid.
-fn Pelt.size(self, lighting: Light) -> F32 { 1 + @lift * 0.3 - @crouch * 0.1 + lighting.remoteness() * 0.9 }
+// A leaping fox is nearer to the viewer, and a crouching one is farther. It's also drawn larger
+// from afar, so it can't be mislaid.
+fn Pelt.size(self, lighting: Light) -> F32 {
+  1 + @lift * 0.3 - @crouch * 0.1 + lighting.remoteness() * 0.9
+}
 
 fn Pelt.paint(self, place: Vec2, veil: Texture, lighting: Light) -> Rgba {
   at = @spine[2] + (place - @spine[2]) / @size(lighting)
@@ -43,7 +51,8 @@ fn Pelt.paint(self, place: Vec2, veil: Texture, lighting: Light) -> Rgba {
   lit = fur * (lighting.sky.sun * 0.5 + 0.35).opaque()
 
   fog = veil.sample(lighting.uv_of(place))
-  lapping = smoothstep(-0.25, 0.1, @outline(at)) * (0.22 + @crouch * 0.3) * (1 - @lift) + @crouch * 0.15
+  lapping =
+    smoothstep(-0.25, 0.1, @outline(at)) * (0.22 + @crouch * 0.3) * (1 - @lift) + @crouch * 0.15
   shadow = cover(@outline(at + lighting.sunward * (0.2 + @lift - @crouch * 0.2)), 0.7) * 0.4
   lit.mix(lit * (1 - fog.a) + fog * lit.a, lapping) + black.with_alpha(shadow) * (1 - lit.a)
 }
