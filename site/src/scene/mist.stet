@@ -42,6 +42,10 @@ pub fn hidden_at(at: Vec2, veil: Texture, lighting: Light) -> F32 {
   veil.sample(lighting.uv_of(at)).a
 }
 
+// How much a call has uncovered a place where the fog hides this much, from 0 to 1. With no call,
+// even the thinnest fog hides 0.87, so this is then exactly 0.
+pub fn uncovered(hidden: F32) -> F32 { smoothstep(0.7, 0.4, hidden) }
+
 // A slope that falls away toward the sun is lit by it. `depth` is 1 for the usual thickness.
 fn paint(air: Vec2, sunward_air: Vec2, depth: F32, voice: Rgba, lighting: Light) -> Rgba {
   (heap, wisps) = billows(air, lighting.time)

@@ -3,7 +3,7 @@ import gpu
 import graphics { RenderPass, Texture }
 import shading {
   Quad, Rgb, Rgba, Vec2, black, floor, fract, rgb, saturate, sin, smoothstep, sqrt, transparent,
-  vec2,
+  vec2, white,
 }
 import ../field/poses { Pose }
 import ../world { World }
@@ -12,8 +12,21 @@ import ./light { Light }
 import ./mist
 
 // `gait` goes from 0 when it's still to 1 when it walks. `phase` keeps birds out of step. The fog
-// doesn't hide a bird that `is_revealed`.
-data Quail { pose: Pose, color: Rgb, size: F32, gait: F32, phase: F32, is_revealed: Bool }
+// doesn't hide a bird that `is_revealed`, and hides all of one that `is_quarry`, which is any bird
+// on the ground in a hunt.
+data Quail {
+  pose: Pose,
+  color: Rgb,
+  size: F32,
+  gait: F32,
+  phase: F32,
+  is_revealed: Bool,
+  is_quarry: Bool,
+  is_alarmed: Bool,
+}
+
+// Where a bird wears its mark of alarm, whichever way it faces.
+pub const alarm_offset: Vec2 = vec2(0, -1.05)
 
 // Birds on the ground and birds in the air are drawn apart, so that the fox can go between them.
 pub type Level = ground | air
@@ -22,12 +35,20 @@ pub fn draw(edit pass: RenderPass, world: World, level: Level, veil: Texture, li
   pass.draw_quads(
     gpu.Buffer.of(in_view(world, level, lighting)),
     :premultiplied,
-    quail => Quad.square(quail.pose.at, quail.size * (1.05 + quail.pose.lift * 2.4)),
+    quail => Quad.square(
+      quail.pose.at,
+      quail.size * (1.05 + quail.pose.lift * 2.4) + if quail.is_alarmed { 0.6 } else { 0 },
+    ),
     (pixel, quail) => {
       at = pixel.position_2d()
-      depth = if quail.is_revealed { 0 } else { smoothstep(0.7, 0, quail.pose.lift) }
-      buried = mist.hidden_at(at, veil, lighting) * depth
-      quail.fogged(quail.paint(at - quail.pose.at, buried, lighting), buried, lighting)
+      hidden = mist.hidden_at(at, veil, lighting)
+      body = quail.through_fog(at - quail.pose.at, hidden, lighting)
+      if not quail.is_alarmed { return body }
+
+      // The mark mustn't reach into a patch from a bird that's outside it.
+      shown = mist.uncovered(max(hidden, mist.hidden_at(quail.pose.at, veil, lighting)))
+      mark = alarm(at - quail.pose.at - alarm_offset, lighting) * shown
+      mark + body * (1 - mark.a)
     },
   )
 }
@@ -36,6 +57,9 @@ fn in_view(world: World, level: Level, lighting: Light) -> List<Quail> {
   world.field.figures.filter_map(figure => {
     is_flying = figure.before.lift + figure.after.lift > 0
     if is_flying == (level == :air) and lighting.shows(figure.after.at, 5) {
+      covey = world.field.flock.families[figure.family]
+      member = covey.birds[figure.rank]
+      is_quarry = world.field.is_hunt_on() and figure.after.lift == 0
       Quail {
         pose: figure.before.mix(figure.after, world.field.tick_progress()),
         color: light.family_color(figure.family),
@@ -43,11 +67,30 @@ fn in_view(world: World, level: Level, lighting: Light) -> List<Quail> {
         gait: saturate((figure.after.at - figure.before.at).length() * 10),
         phase: F32(figure.family * 8 + figure.rank),
         is_revealed: world.reveals(figure),
+        is_quarry,
+        is_alarmed: is_quarry and member.known_fox(covey.now) is not none,
       }
     } else {
       none
     }
   })
+}
+
+// `hidden` is how much of the ground the fog hides at that offset from the bird.
+fn Quail.through_fog(self, offset: Vec2, hidden: F32, lighting: Light) -> Rgba {
+  depth = if @is_revealed { 0 } else { smoothstep(0.7, 0, @pose.lift) }
+  buried = hidden * depth
+  shown = if @is_quarry { mist.uncovered(hidden) } else { 1 }
+  @fogged(@paint(offset, buried, lighting), buried, lighting) * shown
+}
+
+// A white exclamation mark on a red disc, which has a white rim to part it from the flowers.
+fn alarm(at: Vec2, lighting: Light) -> Rgba {
+  blur = lighting.pixel * 1.3
+  rim = over(transparent, white, cover(at.length() - 0.46, blur))
+  disc = over(rim, rgb(0.85, 0.02, 0.02), cover(at.length() - 0.4, blur))
+  stroke = taper(at, vec2(0, -0.22), vec2(0, 0.03), 0.075, 0.05)
+  over(disc, white, cover(min(stroke, (at - vec2(0, 0.23)).length() - 0.07), blur))
 }
 
 // Under the fog, a bird is only a soft shadow with a hint of its family's color.

@@ -40,7 +40,7 @@ pub fn Scene.draw(edit self, canvas: HTMLCanvasElement, world: World) {
     pass.camera = view
     meadow.draw(edit pass, lighting)
     pass.fill_with_alpha(:premultiplied, pixel => mist.with_grain(pixel, veil))
-    threads.draw(edit pass, @threads, veil, lighting)
+    threads.draw(edit pass, @threads, field.is_hunt_on(), veil, lighting)
     knots.draw(edit pass, field.trails, veil, lighting)
     quail.draw(edit pass, world, :ground, veil, lighting)
     if world.followed_figure() is some(bird) { beliefs.draw(edit pass, field, bird, lighting) }

@@ -30,7 +30,13 @@ pub fn gather(all: [Trail], lighting: Light) -> gpu.Buffer<Thread> {
   gpu.Buffer.of(found)
 }
 
-pub fn draw(edit pass: RenderPass, threads: gpu.Buffer<Thread>, veil: Texture, lighting: Light) {
+pub fn draw(
+  edit pass: RenderPass,
+  threads: gpu.Buffer<Thread>,
+  is_hunt_on: Bool,
+  veil: Texture,
+  lighting: Light,
+) {
   pass.draw_quads(
     threads,
     :premultiplied,
@@ -39,11 +45,21 @@ pub fn draw(edit pass: RenderPass, threads: gpu.Buffer<Thread>, veil: Texture, l
       down = half.perpendicular().normalize_or_zero() * (0.3 + lighting.pixel)
       Quad { center: thread.from + half, across: half, down }
     },
-    (pixel, thread) => thread.paint(pixel.position_2d(), pixel.uv.x, veil, lighting),
+    (pixel, thread) => {
+      at = pixel.position_2d()
+      thread.paint(at, pixel.uv.x, mist.hidden_at(at, veil, lighting), is_hunt_on, lighting)
+    },
   )
 }
 
-fn Thread.paint(self, place: Vec2, along: F32, veil: Texture, lighting: Light) -> Rgba {
+fn Thread.paint(
+  self,
+  place: Vec2,
+  along: F32,
+  hidden: F32,
+  is_hunt_on: Bool,
+  lighting: Light,
+) -> Rgba {
   at = ink.seen_facing(place - @from, (@to - @from).normalize_or_zero())
   half = (@to - @from).length() / 2
   side: F32 = if along < 0.5 { 1 } else { -1 }
@@ -53,10 +69,13 @@ fn Thread.paint(self, place: Vec2, along: F32, veil: Texture, lighting: Light) -
   line = cover(at.y.abs() - 0.016, blur)
   halo = smoothstep(0.3, 0, at.y.abs()) * (lit * 0.1 + flash * 0.4)
 
-  clear = 1 - mist.hidden_at(place, veil, lighting)
+  clear = 1 - hidden
   amount = prints * mix(max(faint * 0.5, lit * 0.9), max(faint.sqrt(), lit) * 0.95, clear)
     + line * (faint * 0.1 + lit * 0.4)
-  (@color * (1.25 + flash * 0.5) + 0.08 + flash * 0.12).opaque() * min(amount + halo, 1)
+
+  // In a hunt, only a reunion's light shows footprints through the fog.
+  shown = if is_hunt_on and lit == 0 { mist.uncovered(hidden) } else { 1 }
+  (@color * (1.25 + flash * 0.5) + 0.08 + flash * 0.12).opaque() * (min(amount + halo, 1) * shown)
 }
 
 // How much the stride shows by being fresh, by being tied in, and as the light passes over it.
