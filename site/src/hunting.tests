@@ -1,6 +1,7 @@
 // A hunt, as it's played on the page.
-import shading { Rgb, Vec2, vec2 }
+import shading { Rgb, Vec2, direction, vec2 }
 import test_tabs { BrowserTab, css, role, wait }
+import ./scene/prizes
 import ./scene/quail
 import ./viewing { Viewing, is_brown }
 
@@ -128,6 +129,25 @@ test "a line says for three seconds what came of a pounce, and the card counts t
   view.tab.press("space")
   view.skip(1s)
   expect report(view)[0].ends_with(" flushed, 0 feathers") and score_card(view)[1] == "1 feather"
+}
+
+fn is_gold(color: Rgb) -> Bool { color.r > 225 and color.g > 170 and color.r > color.b + 50 }
+
+test "a won feather rises golden over its bird's place, and then is gone" {
+  set_time_limit(5m)
+  var view = hunting()
+  win_feather(edit view)
+  view.pass(750ms)
+  meadow = copy view.twin.field
+  pounce = meadow.hunt?.pounces.last() else panic("It hasn't landed.")
+  age = F32(meadow.steps - pounce.landed) / 60
+  feather = prizes.prize(pounce.won[0], meadow.fox.at(), age)
+  expect (feather.at - pounce.won[0]).length() < 2.5
+  vanes =
+    [F32(0.2), F32(-0.2)].map(side => feather.at + vec2(0, side).rotate(direction(feather.angle)))
+  expect vanes.all(at => is_gold(view.color_at(at)))
+  view.pass(2s)
+  expect not vanes.any(at => is_gold(view.color_at(at)))
 }
 
 fn expect_fit(tab: BrowserTab, target: Str) {

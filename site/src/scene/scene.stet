@@ -11,6 +11,7 @@ import ./light { Light }
 import ./meadow
 import ./mist
 import ./pelt
+import ./prizes
 import ./quail
 import ./rings
 import ./swirl { Swirl }
@@ -47,5 +48,6 @@ pub fn Scene.draw(edit self, canvas: HTMLCanvasElement, world: World) {
     pelt.draw(edit pass, field.fox, veil, lighting)
     feathers.draw(edit pass, field.frights, lighting)
     quail.draw(edit pass, world, :air, veil, lighting)
+    prizes.draw(edit pass, field, lighting)
   })
 }
