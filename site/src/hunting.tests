@@ -3,7 +3,7 @@ import shading { Rgb, Vec2, direction, vec2 }
 import test_tabs { BrowserTab, css, role, wait }
 import ./scene/prizes
 import ./scene/quail
-import ./viewing { Viewing, is_brown }
+import ./viewing { Viewing, is_brown, is_fog }
 
 with test_tabs
 
@@ -359,8 +359,16 @@ fn caller(view: Viewing, is_alarmed: Bool) -> Vec2? {
   member.at.meters()
 }
 
+fn wary_under_fog(view: Viewing) -> List<Vec2> {
+  view.twin.field.flock.families
+    .flat_map(covey => covey.birds)
+    .filter(member => member.known_fox(view.twin.field.tick()) is not none)
+    .map(member => member.at.meters())
+    .filter(at => view.shows(at) and view.is_quiet(at) and view.is_open(at))
+}
+
 fn wears_alarm(view: Viewing, bird: Vec2) -> Bool {
-  [vec2(-0.24, 0), vec2(0.24, 0)].all(side => {
+  [vec2(-0.19, 0), vec2(0.19, 0)].all(side => {
     color = view.color_at(bird + quail.alarm_offset + side)
     color.r > 200 and color.g < 90 and color.b < 90
   })
@@ -374,7 +382,7 @@ test "in a hunt, a caller shows in its patch, with a mark of alarm if it knows o
 
   // Leaps are loud, so the birds all around soon know of the fox.
   for _ in 0..60 {
-    if caller(view, true) is not none { break }
+    if caller(view, true) is not none and wary_under_fog(view).size >= 3 { break }
     view.press("space", :pounce)
     view.skip(1s)
   }
@@ -382,4 +390,9 @@ test "in a hunt, a caller shows in its patch, with a mark of alarm if it knows o
   view.pass(0ms)
   wary = caller(view, true) else panic("No bird that knows of the fox has called.")
   expect is_brown(view.color_at(wary)) and wears_alarm(view, wary)
+
+  // The others that know of it are under the fog, and so are their marks.
+  unseen = wary_under_fog(view)
+  expect unseen.size >= 3
+  expect unseen.all(at => is_fog(view.color_at(at + quail.alarm_offset + vec2(0.19, 0))))
 }

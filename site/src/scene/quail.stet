@@ -26,29 +26,32 @@ data Quail {
 }
 
 // Where a bird wears its mark of alarm, whichever way it faces.
-pub const alarm_offset: Vec2 = vec2(0, -1.05)
+pub const alarm_offset: Vec2 = vec2(0, -0.9)
 
 // Birds on the ground and birds in the air are drawn apart, so that the fox can go between them.
 pub type Level = ground | air
 
 pub fn draw(edit pass: RenderPass, world: World, level: Level, veil: Texture, lighting: Light) {
+  birds = in_view(world, level, lighting)
   pass.draw_quads(
-    gpu.Buffer.of(in_view(world, level, lighting)),
+    gpu.Buffer.of(birds),
     :premultiplied,
-    quail => Quad.square(
-      quail.pose.at,
-      quail.size * (1.05 + quail.pose.lift * 2.4) + if quail.is_alarmed { 0.6 } else { 0 },
-    ),
+    quail => Quad.square(quail.pose.at, quail.size * (1.05 + quail.pose.lift * 2.4)),
     (pixel, quail) => {
       at = pixel.position_2d()
-      hidden = mist.hidden_at(at, veil, lighting)
-      body = quail.through_fog(at - quail.pose.at, hidden, lighting)
-      if not quail.is_alarmed { return body }
+      quail.through_fog(at - quail.pose.at, mist.hidden_at(at, veil, lighting), lighting)
+    },
+  )
 
-      // The mark mustn't reach into a patch from a bird that's outside it.
-      shown = mist.uncovered(max(hidden, mist.hidden_at(quail.pose.at, veil, lighting)))
-      mark = alarm(at - quail.pose.at - alarm_offset, lighting) * shown
-      mark + body * (1 - mark.a)
+  // A mark shows just as much as its bird does. The veil can't say that of one outside the picture.
+  alarmed = birds.filter(quail => quail.is_alarmed and lighting.shows(quail.pose.at, 0))
+  pass.draw_quads(
+    gpu.Buffer.of(alarmed.map(quail => quail.pose.at)),
+    :premultiplied,
+    bird => Quad.square(bird + alarm_offset, 0.4 + lighting.pixel),
+    (pixel, bird) => {
+      shown = mist.uncovered(mist.hidden_at(bird, veil, lighting))
+      alarm(pixel.position_2d() - bird - alarm_offset, lighting) * shown
     },
   )
 }
@@ -87,10 +90,10 @@ fn Quail.through_fog(self, offset: Vec2, hidden: F32, lighting: Light) -> Rgba {
 // A white exclamation mark on a red disc, which has a white rim to part it from the flowers.
 fn alarm(at: Vec2, lighting: Light) -> Rgba {
   blur = lighting.pixel * 1.3
-  rim = over(transparent, white, cover(at.length() - 0.46, blur))
-  disc = over(rim, rgb(0.85, 0.02, 0.02), cover(at.length() - 0.4, blur))
-  stroke = taper(at, vec2(0, -0.22), vec2(0, 0.03), 0.075, 0.05)
-  over(disc, white, cover(min(stroke, (at - vec2(0, 0.23)).length() - 0.07), blur))
+  rim = over(transparent, white, cover(at.length() - 0.38, blur))
+  disc = over(rim, rgb(0.85, 0.02, 0.02), cover(at.length() - 0.33, blur))
+  stroke = taper(at, vec2(0, -0.18), vec2(0, 0.02), 0.06, 0.04)
+  over(disc, white, cover(min(stroke, (at - vec2(0, 0.19)).length() - 0.055), blur))
 }
 
 // Under the fog, a bird is only a soft shadow with a hint of its family's color.
