@@ -60,6 +60,11 @@ canvas {
 .diary b { font-weight: 500; }
 .diary span { color: #c3cbe0; }
 .diary .present span { color: #a9eab4; }
+.diary .legend { color: #c3cbe0; }
+
+/* labels.stet gives each name 60 by 17 pixels. */
+.names { position: fixed; inset: 0; pointer-events: none; user-select: none; }
+.names span { position: absolute; translate: -50%; padding: 0 5px; border-radius: 8px; background: var(--glass); color: #f4f1ec; font-size: 11px; line-height: 16px; }
 
 /* The time left and the feathers won. */
 .score { grid-area: side; justify-self: end; display: flex; gap: 1.1rem; padding: 0.5rem 0.9rem; }
@@ -91,7 +96,8 @@ dialog h2 { outline: none; }
 @media (max-width: 36rem), (max-height: 25rem) {
   .overlay { padding: 0.5rem; }
   .tally h1, .diary h2 { font-size: 1.05rem; }
-  .diary { font-size: 0.75rem; width: 15rem; }
+  .diary { font-size: 0.75rem; width: 15rem; padding-block: 0.4rem 0.5rem; }
+  .diary ul { margin: 0.25rem 0; padding: 0.25rem 0; }
 }
 
 /* A phone's buttons are large, and have to fit on one row when it's held sideways. */

@@ -2,9 +2,11 @@
 import browser
 import gpu
 import graphics
+import shading { vec2 }
 import ./controls
 import ./field/field { Field, step_seconds }
 import ./hud { Hud }
+import ./labels { Label }
 import ./rules/family { Family }
 import ./scene/scene { Scene }
 import ./sound
@@ -19,6 +21,7 @@ claim never uses Family.new except [Field.new]
 var screen: HTMLCanvasElement? = none
 var has_gpu: Bool? = none
 var status: Status? = none
+var names: List<Label> = []
 
 // A browser may take its GPU away, as after a long sleep, and then have none for a while.
 task find_gpu {
@@ -68,6 +71,8 @@ fn animate(edit place: World, canvas: HTMLCanvasElement, started: F64) {
     }
 
     if @status != latest { @status = latest }
+    placed = labels.place(place, vec2(F32(canvas.client_width), F32(canvas.client_height)))
+    if @names != placed { @names = placed }
   }
 }
 
@@ -110,6 +115,12 @@ view Page() {
     if @has_gpu == false {
       <p class="notice">"This page needs WebGPU."</p>
     } else if @status is some(status) {
+      // The card says all that these do, for those who can't see them.
+      <div class="names" aria-hidden="true">
+        for label in @names {
+          <span style.left="{F64(label.at.x)}px" style.top="{F64(label.at.y)}px">{label.name}</span>
+        }
+      </div>
       <Hud status={status}/>
     }
   </main>

@@ -25,7 +25,7 @@ const chick_names: List<Text> = [
   "Millet", "Bramble", "Fern", "Barley", "Thrift", "Nettle", "Dock",
 ]
 
-fn name_of(family: Size, rank: Size) -> Text {
+pub fn name_of(family: Size, rank: Size) -> Text {
   match rank {
     0 => "Mother"
     1 => "Father"

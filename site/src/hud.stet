@@ -116,6 +116,7 @@ view DiaryCard(page: Diary) {
       }
     </ul>
     <p class="nerve"><b>{page.fox}</b>" "<span>"nerve to call {page.nerve}%"</span></p>
+    <p class="legend">"The white circle is its sight."</p>
   </aside>
 }
 

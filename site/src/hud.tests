@@ -239,6 +239,15 @@ test "a followed quail has a mark where it believes a relative to be" {
   for part in mark_parts {
     expect coverage(view.color_at(guess + part), fog, paint) is some(wash) and 0.2 < wash < 0.75
   }
+
+  // The relative's name hangs just below it.
+  clues = view.twin.field.flock.families[figure.family].birds[figure.rank].clues
+  rank = clues.find_where(clue => clue.at.meters() == guess) else panic("It's a relative's.")
+  label = view.tab.bounding_box(css(".names span", text: diary.name_of(figure.family, rank)))
+  mark = view.pixel_of(guess)
+  expect (F32(label.x + label.width / 2.0) - mark.x).abs() < 1 and 0 < F32(label.y) - mark.y < 12
+  expect view.tab.bounding_boxes(css(".names span"))
+    .all(box => box.width <= 60.0 and box.height <= 17.0)
 }
 
 test "following a quail shows it, and what it knows" {
@@ -263,10 +272,12 @@ test "following a quail shows it, and what it knows" {
   expect view.tab.texts(css(".diary li"))
     == page.relatives.map(entry => "{entry.name} {entry.news}")
   expect view.tab.texts(css(".nerve")) == ["{page.fox} nerve to call {page.nerve}%"]
+  expect view.tab.has_text(css(".diary"), "The white circle is its sight.")
+  expect view.tab.count(css(".names span")) > 0
 
   view.tab.click("Back to the fox")
   view.skip(250ms)
-  expect view.tab.count(css(".diary")) == 0
+  expect view.tab.count(css(".diary")) == 0 and view.tab.count(css(".names span")) == 0
 }
 
 test "sound begins off, and plays the calls without a fault once it's on" {
