@@ -5,6 +5,7 @@ import graphics
 import shading { vec2 }
 import ./controls
 import ./field/field { Field, step_seconds }
+import ./field/hunt { Hunt }
 import ./hud { Hud }
 import ./labels { Label }
 import ./rules/family { Family }
@@ -17,6 +18,10 @@ import ./world { Status, World }
 claim never uses Family.step except [Field.step]
 claim never uses Family.flush except [Field.step]
 claim never uses Family.new except [Field.new]
+
+// Nor does anything else win a feather.
+claim never uses Hunt.spring except [Field.step]
+claim never uses Hunt.land except [Field.step]
 
 var screen: HTMLCanvasElement? = none
 var has_gpu: Bool? = none

@@ -5,6 +5,7 @@ import ./camera { Camera }
 import ./diary { Diary }
 import ./field/field { Field, step_seconds }
 import ./field/fox { creep, sprint }
+import ./field/hunt { Hunt }
 import ./field/poses { Figure }
 import ./field/wind { Gust }
 import ./score { Report, Score }
@@ -122,6 +123,19 @@ table is_allowed(input: Input, is_hunt_on: Bool) -> Bool {
 }
 
 pub fn World.obey(edit self, input: Input) {
+  // No input wins a feather or gains time. A hunt can only be given up, or begin when none is on.
+  claim if input is :start_hunt and not (old @field).is_hunt_on() {
+    identical(@field.hunt, some(Hunt()))
+  } else if input is :give_up and (old @field).is_hunt_on() {
+    @field.hunt is none
+  } else {
+    identical(@field.hunt, (old @field).hunt)
+  }
+
+  claim if (old @field).is_hunt_on() and input is :flush | :follow_quail | :start_hunt {
+    identical(self, old self)
+  }
+
   if not is_allowed(input, @field.is_hunt_on()) { return }
   match input {
     :hold(point) => (@hand, @swept_from) = (point, @swept_from else point)

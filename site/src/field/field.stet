@@ -8,7 +8,7 @@ import ../rules/spot { Spot, meadow_meters }
 import ./calls { Call }
 import ./flock { Flock }
 import ./fox { Fox, Plan }
-import ./hunt { Hunt }
+import ./hunt { Hunt, Tag }
 import ./instinct { Instinct }
 import ./poses { Figure }
 import ./trails { Trail }
@@ -71,6 +71,16 @@ pub fn Field.is_hunt_on(self) -> Bool { @hunt is some(chase) and chase.is_on() }
 
 pub fn Field.is_fox_wild(self) -> Bool { not @is_hunt_on() and @time() >= @wild_at }
 
+// The bird is lost, on the ground and within 4 m of the fox, and knew of none as that sprang.
+spec fn is_surprised(birds: Flock, chase: Hunt, hunter: Fox, tag: Tag) -> Bool {
+  birds.families.get(tag.family) is some(covey)
+    and covey.home is none
+    and covey.birds.get(tag.rank) is some(member)
+    and not member.is_flying()
+    and Spot.from_meters(hunter.at()).distance_squared(member.at) <= 400 * 400
+    and hunt.knew_of_no_fox(chase.sprung_on, tag)
+}
+
 pub fn Field.step(edit self) {
   // At each tick, the birds sense the fog that lies on this field and the fox that's in it. Between
   // ticks, all that can happen to one is to be flushed.
@@ -80,6 +90,30 @@ pub fn Field.step(edit self) {
       has_lived((old @flock).families[id], covey, @fog, @fox.as_prowler())
     } else {
       is_only_flushed((old @flock).families[id], covey)
+    }
+  }
+
+  // A hunt notes what the birds know as the fox leaves the ground. A bird gives its one feather
+  // exactly when the fox lands by it, and those notes say that it knew of no fox.
+  claim if old @hunt is some(before) and before.is_on() {
+    has_sprung = not (old @fox).is_leaping() and @fox.is_leaping()
+    has_landed = (old @fox).is_leaping() and not @fox.is_leaping()
+    @hunt is some(after)
+      and after.steps_left == before.steps_left - 1
+      and after.sprung_on == (if has_sprung { (old @flock).families } else { before.sprung_on })
+      and every tag: Tag {
+        after.plucked.has(tag)
+          == (before.plucked.has(tag)
+            or (has_landed and is_surprised(old @flock, before, @fox, tag)))
+      }
+  } else {
+    identical(@hunt, old @hunt)
+  }
+
+  // No bird is caught: one that gives a feather gets into the air.
+  claim if old @hunt is some(before) and @hunt is some(after) {
+    every tag in after.plucked {
+      before.plucked.has(tag) or @flock.families[tag.family].birds[tag.rank].is_flying()
     }
   }
 
@@ -99,7 +133,8 @@ fn Field.count_down(edit self) {
 }
 
 fn Field.run_tick(edit self) {
-  claim @steps == old @steps
+  claim @steps == old @steps and identical(@hunt, old @hunt)
+  claim identical(@fox.at(), (old @fox).at()) and @fox.is_leaping() == (old @fox).is_leaping()
   claim every id, covey in @flock.families {
     has_lived((old @flock).families[id], covey, @fog, @fox.as_prowler())
   }
@@ -123,9 +158,23 @@ fn Field.begin_pounce(edit self) {
 }
 
 fn Field.land_pounce(edit self) {
+  claim @steps == old @steps and identical(@fox, old @fox)
+  claim every id, covey in @flock.families { is_only_flushed((old @flock).families[id], covey) }
+  claim if old @hunt is some(earlier) and earlier.is_on() {
+    @hunt is some(later)
+      and later.steps_left == earlier.steps_left
+      and later.sprung_on == earlier.sprung_on
+      and every tag: Tag {
+        later.plucked.has(tag)
+          == (earlier.plucked.has(tag) or is_surprised(old @flock, earlier, @fox, tag))
+      }
+  } else {
+    identical(@hunt, old @hunt)
+  }
+
   before = copy @flock.families
   @startle(pounce_reach)
-  if edit @hunt is some(chase) { chase.land(before, @flock.families, @steps) }
+  if edit @hunt is some(chase) and chase.is_on() { chase.land(before, @flock.families, @steps) }
   @burst_fog()
 }
 

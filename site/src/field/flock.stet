@@ -75,19 +75,38 @@ pub fn Flock.raise_alarm(edit self, from: Vec2) {
 // Flushes the birds that are near a place, and returns where each one rose from.
 pub fn Flock.startle(edit self, center: Spot, reach: Int) -> List<Vec2> {
   claim every id, covey in @families { is_only_flushed((old @families)[id], covey) }
-
-  var risen = List<Vec2>()
-  for edit covey in @families {
-    if not covey.birds.any(member => center.is_within(reach, member.at)) { continue }
-    risen.append(scatter(edit covey, member => center.is_within(reach, member.at)))
+  claim every id, covey in @families {
+    are_near_birds_up((old @families)[id], covey, center, reach)
   }
 
+  var risen = List<Vec2>()
+  for edit covey in @families { risen.append(startle_family(edit covey, center, reach)) }
   risen
 }
 
+fn startle_family(edit covey: Family, center: Spot, reach: Int) -> List<Vec2> {
+  claim is_only_flushed(old covey, covey) and are_near_birds_up(old covey, covey, center, reach)
+
+  if not covey.birds.any(member => center.is_within(reach, member.at)) { return [] }
+  scatter(edit covey, member => center.is_within(reach, member.at))
+}
+
+// Of a family that was searching, just the birds that were within reach have joined those in the
+// air.
+spec fn are_near_birds_up(before: Family, after: Family, center: Spot, reach: Int) -> Bool {
+  before.home is not none or every rank, member in before.birds {
+    after.birds[rank].is_flying() == (member.is_flying() or center.is_within(reach, member.at))
+  }
+}
+
 // A family that's together all goes up at once.
-fn scatter(edit covey: Family, is_frightened: fn(Bird) -> Bool) -> ignorable List<Vec2> {
+fn scatter(edit covey: Family, is_frightened: pure fn(Bird) -> Bool) -> ignorable List<Vec2> {
   claim is_only_flushed(old covey, covey)
+  claim if (old covey).home is none {
+    every rank, member in (old covey).birds {
+      covey.birds[rank].is_flying() == (member.is_flying() or is_frightened(member))
+    }
+  }
 
   is_together = covey.home is not none
   var risen = List<Vec2>()
@@ -97,6 +116,12 @@ fn scatter(edit covey: Family, is_frightened: fn(Bird) -> Bool) -> ignorable Lis
       earlier = (old covey).birds[other]
       (other < rank and has_taken_off(earlier, relative, covey.now))
         or (relative == earlier and not (other < rank and is_together))
+    }
+
+    invariant every other in 0..rank {
+      earlier = (old covey).birds[other]
+      is_together
+        or covey.birds[other].is_flying() == (earlier.is_flying() or is_frightened(earlier))
     }
 
     member = covey.birds[rank]

@@ -70,6 +70,8 @@ pub fn Fox.as_prowler(self) -> Prowler {
 
 // Returns whether a pounce has just landed.
 pub fn Fox.step(edit self, seconds: F32, time: F32) -> Bool {
+  claim result == (old @is_leaping() and not @is_leaping())
+
   is_leaping = @leap is not none
   if is_leaping { @soar(seconds) } else { @follow_plan(seconds) }
   @spine[0] = @at().max(vec2(1, 1)).min(meadow_meters - 1)

@@ -20,18 +20,47 @@ pub type Hunt {
   pub readonly pounces: List<Pounce> = [],
 }
 
-pub fn Hunt.new() -> Hunt { Hunt {} }
+pub fn Hunt.new() -> Hunt {
+  claim result.steps_left == 120 * 60 and result.plucked.is_empty() and result.sprung_on.is_empty()
+
+  Hunt {}
+}
 
 pub fn Hunt.is_on(self) -> Bool { @steps_left > 0 }
 
 pub fn Hunt.feathers(self) -> Size { @plucked.size }
+
+// Whether the bird was among these families, and had had no news of the fox for ten seconds.
+pub spec fn knew_of_no_fox(families: [Family], tag: Tag) -> Bool {
+  families.get(tag.family) is some(covey)
+    and covey.birds.get(tag.rank) is some(member)
+    and not (member.fox is some(clue) and covey.now - clue.when <= 100)
+}
+
+spec fn is_flushed_while_lost(before: [Family], after: [Family], tag: Tag) -> Bool {
+  before.get(tag.family) is some(covey)
+    and covey.home is none
+    and covey.birds.get(tag.rank) is some(member)
+    and not member.is_flying()
+    and after[tag.family].birds[tag.rank].is_flying()
+}
 
 // Call this as the fox leaves the ground.
 pub fn Hunt.spring(edit self, families: [Family]) { @sprung_on = families }
 
 // Call this as the fox lands, with the families as they were before and after it flushed them.
 pub fn Hunt.land(edit self, before: [Family], after: [Family], step: Size) {
-  if not @is_on() { return }
+  require @is_on() and after.size == before.size
+  require every id, covey in before { after[id].birds.size == covey.birds.size }
+  claim @steps_left == old @steps_left and @sprung_on == old @sprung_on
+  claim every tag: Tag {
+    @plucked.has(tag)
+      == ((old @plucked).has(tag)
+        or (knew_of_no_fox(@sprung_on, tag) and is_flushed_while_lost(before, after, tag)))
+  }
+
+  // The feathers that it reports are just those that it adds, so none is a bird's second.
+  claim @pounces.last() is some(latest) and @feathers() == old @feathers() + latest.won.size
 
   var flushed = 0, won = List<Vec2>()
   for id, covey in before {
