@@ -18,6 +18,7 @@ You are the fox. Left alone, it hunts by ear, and flushes the field again once t
 | Pounce | Tap, or press Space. The quail always get away. |
 | Roll the fog | Drag, or run or pounce through it. The thicker it lies on a bird, the less that bird can see. |
 | See what one bird knows | Press Q, and Escape to go back. Dashed marks show where it believes each relative, by name, and the fox to be. The white circle is its sight. |
+| Hunt for feathers | Press H. Then C lies low, and Escape gives up. |
 | Flush the field, zoom, or hear the calls | Press F, use the wheel or a pinch, or press M. |
 
 WASD go by their place on the keyboard. Where one of them types a shortcut, as Q does on a French
@@ -76,6 +77,14 @@ These are proved. The claims are in site/src/rules, where promises.stet puts the
   flushes it.
 - **A followed bird's card only marks a relative as present while the bird can see it.** The card is
   made from just that bird and its meeting place (diary.stet).
+- **Feathers are won exactly as the four conditions say** (field/field.stet and field/hunt.stet). A
+  bird gives one when, and only when, the fox lands within 4 m of it while it's on the ground and
+  searching, it had had no news of the fox for ten seconds as that leap began in this hunt, and it
+  hasn't given one yet. It always gets into the air. A hunt has 7,200 of the meadow's steps, which
+  come 60 to the second. Nothing that the viewer does adds a feather or a step to it, and asking to
+  flush, follow or start again changes nothing.
+- **Only more feathers make a new best,** and entering a hunt never lowers the best (best.stet).
+  Saving it, reading it back, and entering just the hunts that ran their time are only tested.
 
 The proofs are about calls that return, and don't rule out a panic. They take the sum for a distance
 and a bird's path through the air as the code gives them. No rule rests on a check at run time,
@@ -89,14 +98,20 @@ These are only tested:
 - Luck doesn't favor a near fox. The proof compares two beliefs under one roll of the dice. Tests
   count the calls over many rolls, with a noisy fox on each side.
 - The fox reports where it really is, and is heard when it runs but not when it creeps.
-- Which birds are flushed. The proofs would allow any bird to be sent into the air, where it's
-  silent, and to land anywhere. Tests see that the fox flushes those that it treads or pounces on,
+- Which birds are flushed, apart from the lost ones under a pounce. The proofs would allow any other
+  bird to be sent into the air, where it's silent, and any bird to land anywhere. Tests see that the fox flushes those that it treads or pounces on,
   that running past flushes no others, and that the alarm crosses the whole field.
 - The page keeps to one field. No claim stops it from starting a new one.
 - The controls, and that the page's words fit a phone either way up.
+- In a hunt, the fox does nothing by itself, lies low as it's told, and is silent as it stalks. The
+  clock, the count, the line after a pounce and the panel say what happened.
+- **In a hunt, the picture gives away no bird on the ground where no call has cleared the fog.** A
+  test draws two hunts that have the same fog and different birds. Where one has a bird or its
+  footprints and the other has none, the pixels are the same. Others run the shaders' code on every
+  bird of the field, and on the thinnest fog.
 - Each call makes one ring, where its caller stands, and the wild fox goes by those.
-- The card is the followed bird's own, and its words and the marks on the meadow match what that
-  bird knows.
+- The card is the followed bird's own, and its words, the marks on the meadow and their names match
+  what that bird knows.
 - Just how far a bird sees in a given fog, and how the fox and the wind move.
 - The picture, including that only calls clear it. Tests run a twin of the world beside the page,
   and look where it says to for birds, rings, grass, flowers, fog, footprints, knots, feathers, the
@@ -127,17 +142,34 @@ The brief leaves these open.
 - Shadows of birds, footprints and knots show faintly through the fog, though the meadow is hidden.
   A hunt takes away the first two.
 
+The hunt's ticket leaves these open.
+
+- The fox stops as a hunt begins or ends, or as it lies low. A key that was already down then does
+  nothing until a steering key is pressed afresh.
+- A fox that's sent to a far place while it lies low stays low until it leaps, so the fog can be
+  rolled on the way.
+- The line after a pounce and the marks of alarm only come with a hunt. A mark shows whenever its
+  bird does, even if it reaches just past the edge of the patch.
+- The help doesn't stop the clock. The panel takes its place when time's up, and H hunts again.
+- A first hunt sets the best, even with no feathers. A saved best of more than 1,920, which is more
+  birds than the field can have, counts as damaged. One that can't be saved lasts for the visit.
+- Names that would cover each other are stacked below their marks.
+
 ## The code
 
 | In site/src | |
 |-|-|
 | rules/ | One family: its birds, their senses and their choices, in whole numbers where it matters. Start with family.stet. |
-| field/ | All the families, with the fox, the wind and the trails. |
+| field/ | All the families, with the fox, the wind, the trails and the hunt. |
 | scene/ | The shaders. There are no images, since each shape is cut out of a quad. |
 | world.stet | The field, the camera and the viewer's input. |
+| score.stet, best.stet | A hunt's clock and count in words, and the best so far. |
+| diary.stet, labels.stet | A followed bird's card, and the names on its marks. |
 | keys.stet, touch.stet | What each key and each pointer event means. |
 | app.stet | The page, with controls.stet, hud.stet and sound.stet. |
 
 The page uses Stet's look, icons, dialog, tooltips, shortcuts and gestures. It leaves extra/zoomable,
 which pans a fixed picture, because here a drag leads the fox and the GPU draws each zoom afresh.
 It leaves extra/data_table too, since a followed bird's relatives are a short list and not a table.
+And it leaves toasts for the line after a pounce, which goes by the meadow's time and replaces the
+last one, while toasts stack up and take the pointer from the meadow.
