@@ -81,8 +81,8 @@ These are proved. The claims are in site/src/rules, where promises.stet puts the
   bird gives one when, and only when, the fox lands within 4 m of it while it's on the ground and
   searching, it had had no news of the fox for ten seconds as that leap began in this hunt, and it
   hasn't given one yet. It always gets into the air. A hunt has 7,200 of the meadow's steps, which
-  come 60 to the second. Nothing that the viewer does adds a feather or a step to it, and asking to
-  flush, follow or start again changes nothing.
+  come 60 to the second. Nothing that the viewer does adds a feather or a step to it, and asking
+  meanwhile to flush, follow or start again changes nothing.
 - **Only more feathers make a new best,** and entering a hunt never lowers the best (best.stet).
   Saving it, reading it back, and entering just the hunts that ran their time are only tested.
 
@@ -99,8 +99,9 @@ These are only tested:
   count the calls over many rolls, with a noisy fox on each side.
 - The fox reports where it really is, and is heard when it runs but not when it creeps.
 - Which birds are flushed, apart from the lost ones under a pounce. The proofs would allow any other
-  bird to be sent into the air, where it's silent, and any bird to land anywhere. Tests see that the fox flushes those that it treads or pounces on,
-  that running past flushes no others, and that the alarm crosses the whole field.
+  bird to be sent into the air, where it's silent, and any bird to land anywhere. Tests see that the
+  fox flushes those that it treads or pounces on, that running past flushes no others, and that the
+  alarm crosses the whole field.
 - The page keeps to one field. No claim stops it from starting a new one.
 - The controls, and that the page's words fit a phone either way up.
 - In a hunt, the fox does nothing by itself, lies low as it's told, and is silent as it stalks. The
