@@ -24,6 +24,16 @@ You are the fox. Left alone, it hunts by ear, and flushes the field again once t
 WASD go by their place on the keyboard. Where one of them types a shortcut, as Q does on a French
 keyboard, it only steers, and that shortcut's button has to be used.
 
+## The arrow
+
+When 20 families or fewer are still searching, a small arrow beside the fox points to the nearest
+lost bird, on the ground or in the air. It has that family's color, and gives the distance to the
+nearest meter. There's none while that bird is less than 10 m away, while a quail is followed, or
+when every family is together. It's the same size at any zoom, and taps and drags go through it.
+
+It never leads to a family that's together, and changes nothing that the birds, the fox or the fog
+do. In a hunt, it takes no notice of hidden birds.
+
 ## A hunt
 
 H, or "Start a hunt", brings the view back to the fox, stops it, and flushes the field. For two
@@ -155,6 +165,15 @@ The hunt's ticket leaves these open.
 - A first hunt sets the best, even with no feathers. A saved best of more than 1,920, which is more
   birds than the field can have, counts as damaged. One that can't be saved lasts for the visit.
 - Names that would cover each other are stacked below their marks.
+
+The arrow's ticket leaves these open.
+
+- **It doesn't mention hunts,** where the picture must never give away a lost bird on the ground
+  that no call has uncovered. That rule comes first. So in a hunt the arrow goes only by the lost
+  birds that are in the air or well inside a call's patch, in the window or beyond it. A hidden bird
+  doesn't draw the arrow, and doesn't put it out by being near, since that would give it away too.
+- The arrow stays inside the window when the fox is at its edge, or the view is still on its way
+  back from a quail. It lies over the tally and the buttons if the fox goes under those.
 
 ## The code
 
