@@ -1,5 +1,6 @@
 import random
 import shading { Camera2d }
+import ./rings
 
 test "no fog uncovers the ground without a call, however thin it is or whatever glows on it" {
   var dice = random.new(each(0..4))
@@ -10,5 +11,7 @@ test "no fog uncovers the ground without a call, however thin it is or whatever 
     glow = shading.rgb(1, 0.5, 0) * F32(dice.below(3))
     expect uncovered(paint(at, at + 1, depth, glow.with_alpha(0), lighting).a) == 0
     expect uncovered(paint(at, at + 1, depth, glow.with_alpha(1), lighting).a) == 1
+    expect uncovered(paint(at, at + 1, depth, glow.with_alpha(rings.ample_clearing), lighting).a)
+      > 0.6
   }
 }

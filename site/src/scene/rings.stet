@@ -12,13 +12,27 @@ data Ring { at: Vec2, age: F32, reach: F32, color: Rgb }
 // A faint ripple runs on past the clear patch, to this many times its reach.
 const overshoot: F32 = 2.2
 
-pub fn render(edit frame: Frame, heard: [Call], lighting: Light) -> Texture {
-  rings = heard.filter(call => lighting.shows(call.at, 16)).map(call => Ring {
+// Where the rings clear this much, a bird shows plainly in the thickest fog and the brightest glow.
+pub const ample_clearing: F32 = 0.7
+
+fn Ring.new(call: Call, time: F32) -> Ring {
+  Ring {
     at: call.at,
-    age: lighting.time - call.time,
+    age: time - call.time,
     reach: if call.is_answer { 4.6 } else { 6 },
     color: light.family_color(call.family),
-  })
+  }
+}
+
+// Whether a place is well inside a patch that the calls have cleared. The ragged edge of one, which
+// only the GPU knows, doesn't count.
+pub fn have_cleared(heard: [Call], at: Vec2, time: F32) -> Bool {
+  near = heard.filter(call => (call.at - at).length() < 16)
+  near.sum(call => Ring(call, time).paint(at).a) >= ample_clearing
+}
+
+pub fn render(edit frame: Frame, heard: [Call], lighting: Light) -> Texture {
+  rings = heard.filter(call => lighting.shows(call.at, 16)).map(call => Ring(call, lighting.time))
 
   frame.render_to_texture(
     frame.width.ceil_div(2),
@@ -55,3 +69,11 @@ fn Ring.paint(self, at: Vec2) -> Rgba {
 fn spread(age: F32) -> F32 { 1 - exp(max(age, 0) * -1.5) }
 
 fn band(off: F32, width: F32) -> F32 { exp(-(off / width).powi(2)) }
+
+test "a call clears the place around it, but not at once, far off or as it dies away" {
+  at = shading.vec2(50, 50)
+  heard = [Call { at, family: 0, time: 100, is_answer: each(false, true) }]
+  expect have_cleared(heard, at, 100.1) and have_cleared(heard, at + 1.5, 102)
+  expect not have_cleared(heard, at + 1.5, 100.1) and not have_cleared(heard, at + 4, 102)
+  expect not have_cleared(heard, at, 103.5) and not have_cleared([], at, 102)
+}
