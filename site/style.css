@@ -66,6 +66,13 @@ canvas {
 .names { position: fixed; inset: 0; pointer-events: none; user-select: none; }
 .names span { position: absolute; translate: -50%; padding: 0 5px; border-radius: 8px; background: var(--glass); color: #f4f1ec; font-size: 11px; line-height: 16px; }
 
+/* Its corner is the middle of the arrow. arrow.stet gives it 22 pixels on each side, and 30 above and below. */
+.arrow { position: fixed; pointer-events: none; user-select: none; }
+.arrow > * { position: absolute; }
+.arrow svg { inset: -11px; width: 22px; height: 22px; max-width: none; fill: currentColor; stroke: rgb(16 22 42); stroke-width: 1.5; }
+.arrow span { top: 13px; translate: -50%; padding: 0 5px; border-radius: 8px; background: var(--glass); color: #f4f1ec; font-size: 11px; line-height: 16px; font-variant-numeric: tabular-nums; white-space: nowrap; }
+.arrow.upward span { top: -29px; }
+
 /* The time left and the feathers won. */
 .score { grid-area: side; justify-self: end; display: flex; gap: 1.1rem; padding: 0.5rem 0.9rem; }
 .score p { display: flex; align-items: center; gap: 0.35rem; margin: 0; font-size: 1.25rem; font-variant-numeric: tabular-nums; white-space: nowrap; }

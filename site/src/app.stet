@@ -3,10 +3,11 @@ import browser
 import gpu
 import graphics
 import shading { vec2 }
+import ./arrow { Arrow }
 import ./controls
 import ./field/field { Field, step_seconds }
 import ./field/hunt { Hunt }
-import ./hud { Hud }
+import ./hud { Hud, Waymark }
 import ./labels { Label }
 import ./rules/family { Family }
 import ./scene/scene { Scene }
@@ -27,6 +28,7 @@ var screen: HTMLCanvasElement? = none
 var has_gpu: Bool? = none
 var status: Status? = none
 var names: List<Label> = []
+var way: Arrow? = none
 
 // A browser may take its GPU away, as after a long sleep, and then have none for a while.
 task find_gpu {
@@ -76,8 +78,11 @@ fn animate(edit place: World, canvas: HTMLCanvasElement, started: F64) {
     }
 
     if @status != latest { @status = latest }
-    placed = labels.place(place, vec2(F32(canvas.client_width), F32(canvas.client_height)))
+    window = vec2(F32(canvas.client_width), F32(canvas.client_height))
+    placed = labels.place(place, window)
     if @names != placed { @names = placed }
+    aimed = arrow.place(place, window)
+    if @way != aimed { @way = aimed }
   }
 }
 
@@ -127,6 +132,7 @@ view Page() {
         }
       </div>
       <Hud status={status}/>
+      if @way is some(way) { <Waymark way={way}/> }
     }
   </main>
 }

@@ -1,10 +1,41 @@
-// The arrow beside the fox, which points the way to the last lost birds.
+// The arrow beside the fox, which points the way to the last lost birds. It lies over the
+// picture, so it's placed in the page's pixels.
+import math { tau }
+import shading { Camera2d, Vec2, vec2 }
 import ./field/field { Field }
 import ./field/lead { Lead }
 import ./rules/bird { Bird }
 import ./rules/spot { Spot }
 import ./scene/rings
 import ./world { World }
+
+// `at` is the middle of the arrow, and `degrees` is how far it's turned clockwise from straight up.
+pub data Arrow { family: Size, at: Vec2, degrees: F32, distance: Text }
+
+// The room that it and its words have on each side of `at`, which style.css has to keep within.
+const room: Vec2 = vec2(22, 30)
+
+// It stands this many meters from the fox, so as to clear it at any zoom, and then some pixels
+// more.
+const clearance: F32 = 2
+const margin: F32 = 28
+
+// `window` is the size of the picture, in pixels.
+pub fn place(scene: World, window: Vec2) -> Arrow? {
+  Arrow(try lead_of(scene), scene.field.fox.at(), scene.camera.view(), window)
+}
+
+fn Arrow.new(target: Lead, fox: Vec2, view: Camera2d, window: Vec2) -> Arrow {
+  way = target.at.meters() - fox
+  heading = way.normalize_or_zero()
+  at = (fox + heading * clearance - view.top_left) / view.size * window + heading * margin
+  Arrow {
+    family: target.family,
+    at: at.min(window - room).max(room),
+    degrees: way.x.atan2(-way.y) / tau * 360,
+    distance: "{way.length().round().to_int_clamped()} m",
+  }
+}
 
 fn lead_of(scene: World) -> Lead? {
   if scene.followed_figure() is not none { return none }

@@ -1,4 +1,41 @@
-import shading { vec2 }
+import ./field/lead { beside_fox, fox_spot, lost_at, meadow_of }
+
+const phone: Vec2 = vec2(400, 800)
+
+// The arrow to the one bird that's near, in a view that has the fox in its middle.
+fn arrow_to(right: Int, down: Int, pixels_a_meter: F32 = 10) -> Arrow? {
+  families = meadow_of([lost_at(beside_fox(right, down))], 12)
+  size = phone / pixels_a_meter
+  view = Camera2d { top_left: fox_spot.meters() - size / 2, size }
+  Arrow(try lead.find(families, fox_spot, _ => false), fox_spot.meters(), view, phone)
+}
+
+test "a bird 30 m to the right and 40 m below has an arrow that way, which reads 50 m" {
+  (zoom, offset) = each((F32(10), vec2(28.8, 38.4)), (F32(1), vec2(18, 24)))
+  found = arrow_to(3000, 4000, pixels_a_meter: zoom) else panic("There's an arrow.")
+  expect found.family == 0 and found.distance == "50 m" and (found.degrees - 143.13).abs() < 0.01
+  expect (found.at - phone / 2 - offset).length() < 0.01
+}
+
+test "the arrow is turned from straight up, and its distance is to the nearest meter" {
+  (right, down, degrees, distance) = each(
+    (-2500, 0, -90, "25 m"),
+    (0, -2600, 0, "26 m"),
+    (1040, 0, 90, "10 m"),
+    (1060, 0, 90, "11 m"),
+  )
+
+  found = arrow_to(right, down) else panic("There's an arrow.")
+  expect found.degrees.round() == F32(degrees) and found.distance == distance
+  expect arrow_to(990, 0) is none
+}
+
+test "the arrow stays in the window, even if the fox is outside it" {
+  view = Camera2d { top_left: vec2(100, 40), size: vec2(40, 80) }
+  fox = vec2(each(F32(1), F32(100), F32(140), F32(239)), each(F32(1), F32(40), F32(120), F32(159)))
+  at = Arrow(Lead { family: 0, at: fox_spot }, fox, view, phone).at
+  expect 22 <= at.x <= 378 and 30 <= at.y <= 770
+}
 
 fn run(edit scene: World, steps: Size) {
   for _ in 0..steps { scene.step() }

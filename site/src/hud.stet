@@ -4,6 +4,7 @@ import storage
 import widgets/dialog
 import widgets/shortcuts
 import widgets/tooltips
+import ./arrow { Arrow }
 import ./best { Best, Feathers, Verdict }
 import ./controls
 import ./diary { Diary }
@@ -98,6 +99,21 @@ pub view Hud(status: Status) {
   <tooltips.Tooltips/>
   if @shows_help { <Help/> }
   if @verdict is some(verdict) { <Ending outcome={verdict}/> }
+}
+
+pub view Waymark(way: Arrow) {
+  <div
+    class="arrow"
+    class.upward={way.degrees.abs() < 90}
+    role="img"
+    aria-label="A lost bird, {way.distance} away"
+    style.left="{F64(way.at.x)}px"
+    style.top="{F64(way.at.y)}px"
+    style.color="oklch(0.76 0.17 {light.family_hue(way.family)})"
+  >
+    <Icon name={icons.navigation_2} style.rotate="{F64(way.degrees)}deg"/>
+    <span>{way.distance}</span>
+  </div>
 }
 
 view DiaryCard(page: Diary) {
@@ -211,6 +227,10 @@ view Help() {
       "You are the fox. Hold the pointer down to lead it, or steer with the arrow keys. Birds hear a "
       "running fox and fall silent, so creep up on them by holding close to it, or with Shift. Drag "
       "to roll the fog: the thicker it lies on a bird, the less that bird can see."
+    </p>
+    <p>
+      "Once 20 families or fewer are still searching, an arrow beside the fox points to the nearest "
+      "lost bird, though never to one that a hunt hides."
     </p>
     <h3>"A hunt by ear"</h3>
     <p>
