@@ -22,6 +22,11 @@ const margin: F32 = 28
 
 // `window` is the size of the picture, in pixels.
 pub fn place(scene: World, window: Vec2) -> Arrow? {
+  // It never leads to a family that's together, and never shows while a quail is followed.
+  claim if result is some(shown) {
+    scene.field.flock.families[shown.family].home is none and scene.followed_figure() is none
+  }
+
   Arrow(try lead_of(scene), scene.field.fox.at(), scene.camera.view(), window)
 }
 
@@ -38,6 +43,15 @@ fn Arrow.new(target: Lead, fox: Vec2, view: Camera2d, window: Vec2) -> Arrow {
 }
 
 fn lead_of(scene: World) -> Lead? {
+  // In a hunt, it leads to a bird that's in the air, or else to a place that the calls have
+  // cleared.
+  claim if result is some(found) and scene.field.is_hunt_on() {
+    rings.have_cleared(scene.field.calls, found.at.meters(), scene.field.time())
+      or any member in scene.field.flock.families[found.family].birds {
+        member.at == found.at and member.is_flying()
+      }
+  }
+
   if scene.followed_figure() is not none { return none }
   meadow = scene.field
   lead.find(

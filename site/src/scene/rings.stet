@@ -2,7 +2,7 @@
 // they throw on the fog, and whose alpha is how much of it they clear.
 import gpu
 import graphics { Frame, Texture }
-import shading { Quad, Rgb, Rgba, Vec2, exp, noise, smoothstep, transparent }
+import shading { Quad, Rgb, Rgba, Vec2, black, exp, noise, smoothstep, transparent }
 import ../field/calls { Call, lifetime }
 import ./light { Light }
 
@@ -15,24 +15,21 @@ const overshoot: F32 = 2.2
 // Where the rings clear this much, a bird shows plainly in the thickest fog and the brightest glow.
 pub const ample_clearing: F32 = 0.7
 
-fn Ring.new(call: Call, time: F32) -> Ring {
-  Ring {
-    at: call.at,
-    age: time - call.time,
-    reach: if call.is_answer { 4.6 } else { 6 },
-    color: light.family_color(call.family),
-  }
+fn Ring.new(call: Call, time: F32, color: Rgb) -> Ring {
+  Ring { at: call.at, age: time - call.time, reach: if call.is_answer { 4.6 } else { 6 }, color }
 }
 
 // Whether a place is well inside a patch that the calls have cleared. The ragged edge of one, which
 // only the GPU knows, doesn't count.
 pub fn have_cleared(heard: [Call], at: Vec2, time: F32) -> Bool {
   near = heard.filter(call => (call.at - at).length() < 16)
-  near.sum(call => Ring(call, time).paint(at).a) >= ample_clearing
+  near.sum(call => Ring(call, time, black).paint(at).a) >= ample_clearing
 }
 
 pub fn render(edit frame: Frame, heard: [Call], lighting: Light) -> Texture {
-  rings = heard.filter(call => lighting.shows(call.at, 16)).map(call => Ring(call, lighting.time))
+  rings = heard
+    .filter(call => lighting.shows(call.at, 16))
+    .map(call => Ring(call, lighting.time, light.family_color(call.family)))
 
   frame.render_to_texture(
     frame.width.ceil_div(2),
