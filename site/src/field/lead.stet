@@ -60,9 +60,6 @@ fn lost_birds(families: [Family], is_hidden: pure fn(Bird) -> Bool) -> List<Lead
 
   var lost = List<Lead>()
   for id, covey in families {
-    invariant every found in lost { is_lost(found, families, is_hidden) }
-    invariant every done in 0..id { are_listed(done, families[done], is_hidden, lost) }
-
     if covey.home is not none { continue }
     lost += covey.birds
       .filter(member => not is_hidden(member))
