@@ -95,6 +95,11 @@ These are proved. The claims are in site/src/rules, where promises.stet puts the
   meanwhile to flush, follow or start again changes nothing.
 - **Only more feathers make a new best,** and entering a hunt never lowers the best (best.stet).
   Saving it, reading it back, and entering just the hunts that ran their time are only tested.
+- **The arrow never leads to a family that's together,** or shows while a quail is followed
+  (arrow.stet). Of the lost birds that aren't hidden, the nearest is chosen exactly when 20 families
+  or fewer are searching and that bird is at least 10 m off (field/lead.stet). In a hunt, it's in
+  the air or at a place that counts as cleared. The arrow's code is only lent the world to read, so
+  the compiler lets it change nothing there.
 
 The proofs are about calls that return, and don't rule out a panic. They take the sum for a distance
 and a bird's path through the air as the code gives them. No rule rests on a check at run time,
@@ -120,6 +125,9 @@ These are only tested:
   test draws two hunts that have the same fog and different birds. Where one has a bird or its
   footprints and the other has none, the pixels are the same. Others run the shaders' code on every
   bird of the field, and on the thinnest fog.
+- The arrow shows whenever a bird is chosen, goes by where the fox is, and has the right direction,
+  color, distance and size. A tap goes through it. No bird counts as hidden outside a hunt, and in
+  one, a place only counts as cleared where the shaders would show a bird plainly.
 - Each call makes one ring, where its caller stands, and the wild fox goes by those.
 - The card is the followed bird's own, and its words, the marks on the meadow and their names match
   what that bird knows.
@@ -180,11 +188,12 @@ The arrow's ticket leaves these open.
 | In site/src | |
 |-|-|
 | rules/ | One family: its birds, their senses and their choices, in whole numbers where it matters. Start with family.stet. |
-| field/ | All the families, with the fox, the wind, the trails and the hunt. |
+| field/ | All the families, with the fox, the wind, the trails, the hunt and the arrow's bird. |
 | scene/ | The shaders. There are no images, since each shape is cut out of a quad. |
 | world.stet | The field, the camera and the viewer's input. |
 | score.stet, best.stet | A hunt's clock and count in words, and the best so far. |
 | diary.stet, labels.stet | A followed bird's card, and the names on its marks. |
+| arrow.stet | Which birds the arrow may lead to, and where it goes in the window. |
 | keys.stet, touch.stet | What each key and each pointer event means. |
 | app.stet | The page, with controls.stet, hud.stet and sound.stet. |
 
@@ -192,4 +201,5 @@ The page uses Stet's look, icons, dialog, tooltips, shortcuts and gestures. It l
 which pans a fixed picture, because here a drag leads the fox and the GPU draws each zoom afresh.
 It leaves extra/data_table too, since a followed bird's relatives are a short list and not a table.
 And it leaves toasts for the line after a pounce, which goes by the meadow's time and replaces the
-last one, while toasts stack up and take the pointer from the meadow.
+last one, while toasts stack up and take the pointer from the meadow. The arrow leaves
+widgets/floating, whose box goes on one of its anchor's four sides, since it has to circle the fox.
