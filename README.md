@@ -56,54 +56,55 @@ quail or start another hunt.
 
 ## The rules
 
-These are proved. The claims are in site/src/rules, where promises.stet puts them most plainly.
+These are proved, apart from the parts that say otherwise. The claims are in site/src/rules, where
+promises.stet puts them most plainly, or in the file that's named. The meadow moves in steps, and
+every sixth step is a tick, when the birds act and then look and listen.
 
-- **A bird knows a relative's position only from its last sighting or call.** At each tick, a
-  relative within sight is placed exactly. One that calls within 40 m is placed roughly: the guess
-  is off, across and down, by at most an eighth of the two distances added up. Otherwise the bird's
-  memory of it doesn't change. Birds in the air don't sense their family and aren't seen by it, and
-  a flush changes no bird's memory.
-- **A bird steers only by what it knows.** It does what it chose, except that it keeps still sooner
-  than stray from its family's meeting place. It does the same wherever its relatives and the fox
-  really are. The end of a search gives nothing away, since each bird is then looking at all the
-  others. The meeting place is where one of them stands, and it never moves afterward.
-- **A family stops searching only when every member is present, each counted once.** Whenever it
-  isn't searching, each of its birds is on the ground and within 2.5 m of the meeting place. A bird
-  has exactly one memory for each member. No family is still searching after a tick that ends with
-  all of it around one bird and in sight of each other, and none gains or loses a bird.
-- **A nearer known fox never makes a bird more willing to call.** If a bird calls or answers at a
-  tick, then with the same luck it also does if it believes the fox farther off, or knows of none.
-  It never calls when it believes the fox within 6 m. It goes by what it knew as the tick began.
+- **A bird knows a relative's position only from its last sighting or call.** At each tick, it
+  places a relative that's within sight exactly, and one that calls within 40 m roughly. For a call
+  from 16 m across and 8 m down, it's off by at most 3 m each way, which is an eighth of their sum.
+  Nothing else changes its memory, not even a flush. Birds in the air don't sense their family, and
+  aren't seen by it.
+- **A bird steers only by what it knows.** It does the same wherever its relatives and the fox
+  really are. It does what it chose, unless that would take it away from its family's meeting place,
+  and then it keeps still.
+- **A family stops searching only when every member is present, each counted once.** It stops
+  exactly when all of its birds are on the ground, within 2.5 m of one of them, and in sight of each
+  other. Where that one stands is the meeting place, and they all stay that close to it until
+  they're flushed. A bird has one memory for each member, and no family gains or loses a bird.
+- **A nearer known fox never makes a bird more willing to call.** If a bird calls or answers, then
+  with the same luck it also would if it believed the fox farther off, or knew of none. It never
+  calls when it believes the fox within 6 m. It goes by what it knew as the tick began.
 - **A bird knows of the fox only by sight or by ear.** It sees the fox half as far again as it sees
   a quail, and places it roughly from as far as its footsteps carry. It forgets after ten seconds,
   however near the fox was.
 - **Fog is only moved.** Its total never changes, and no part of the meadow has less than a quarter
-  of the usual amount. A bird's sight depends on the fog where it stands, and is from 3 to 7 m.
-  Thicker fog never lengthens it.
-- **The field keeps these rules for all 240 families** (field/field.stet). At each tick, the birds
-  sense the field's own fog and the place and noise that its fox reports, and each one on the ground
-  has done what it chose. All else that can happen to a bird is to be flushed, and a family that's
-  together goes up as one. The compiler checks that only the field's step moves a family on or
-  flushes it.
+  of the usual amount. A bird sees from 3 to 7 m, by the fog where it stands, and never farther in
+  thicker fog.
+- **These rules hold for all 240 families** (field/field.stet), with the meadow's own fog, and the
+  place and noise that its fox reports. All else that can happen to a bird is to be flushed, and a
+  family that's together goes up as one.
 - **A followed bird's card only marks a relative as present while the bird can see it.** The card is
   made from just that bird and its meeting place (diary.stet).
 - **Feathers are won exactly as the four conditions say** (field/field.stet and field/hunt.stet). A
-  bird gives one when, and only when, the fox lands within 4 m of it while it's on the ground and
-  searching, it had had no news of the fox for ten seconds as that leap began in this hunt, and it
-  hasn't given one yet. It always gets into the air. A hunt has 7,200 of the meadow's steps, which
-  come 60 to the second. Nothing that the viewer does adds a feather or a step to it, and asking
-  meanwhile to flush, follow or start again changes nothing.
-- **Only more feathers make a new best,** and entering a hunt never lowers the best (best.stet).
-  Saving it, reading it back, and entering just the hunts that ran their time are only tested.
+  lost bird on the ground gives one when the fox lands within 4 m of it, if it had had no news of
+  the fox for ten seconds when the leap began. The leap has to begin and land in this hunt, and no
+  bird gives two. Nothing else wins a feather, and a bird that gives one always gets into the air.
+- **A hunt lasts 7,200 steps, unless it's given up** (field/field.stet and world.stet). A press or a
+  tap never adds time, and asking to flush, follow or start again changes nothing. No claim says
+  that holding the pointer or a key leaves the clock alone, or that the steps come 60 to the second
+  and so make two minutes.
+- **Only more feathers make a new best,** and no result lowers it (best.stet). Saving it, reading it
+  back, and counting just the hunts that ran their time are only tested.
 - **The arrow never leads to a family that's together,** or shows while a quail is followed
-  (arrow.stet). Of the lost birds that aren't hidden, the nearest is chosen exactly when 20 families
-  or fewer are searching and that bird is at least 10 m off (field/lead.stet). In a hunt, it's in
-  the air or at a place that counts as cleared. The arrow's code is only lent the world to read, so
-  the compiler lets it change nothing there.
+  (arrow.stet). Its bird is the nearest lost one that a hunt doesn't hide, and it has one exactly
+  when 20 families or fewer are searching and that bird is at least 10 m off (field/lead.stet). In a
+  hunt, that bird is in the air or in a call's patch. The proofs only cover choosing the bird.
+  Finding the patches, and showing an arrow that points at the bird, are only tested.
 
-The proofs are about calls that return, and don't rule out a panic. They take the sum for a distance
-and a bird's path through the air as the code gives them. No rule rests on a check at run time,
-though an index or a number's range may be checked then.
+The proofs don't rule out a panic. They take the code's word for how a distance is measured, and for
+a bird's path through the air. No rule rests on a check at run time, though an index or a number's
+range may be checked then.
 
 These are only tested:
 
@@ -118,7 +119,7 @@ These are only tested:
   fox flushes those that it treads or pounces on, that running past flushes no others, and that the
   alarm crosses the whole field.
 - The page keeps to one field. No claim stops it from starting a new one.
-- The controls, and that the page's words fit a phone either way up.
+- The controls, the tally of families, and that the page's words fit a phone either way up.
 - In a hunt, the fox does nothing by itself, lies low as it's told, and is silent as it stalks. The
   clock, the count, the line after a pounce and the panel say what happened.
 - **In a hunt, the picture gives away no bird on the ground where no call has cleared the fog.** A
@@ -126,8 +127,10 @@ These are only tested:
   footprints and the other has none, the pixels are the same. Others run the shaders' code on every
   bird of the field, and on the thinnest fog.
 - The arrow shows whenever a bird is chosen, goes by where the fox is, and has the right direction,
-  color, distance and size. A tap goes through it. No bird counts as hidden outside a hunt, and in
-  one, a place only counts as cleared where the shaders would show a bird plainly.
+  color, distance and size. A tap goes through it. It passes over no bird outside a hunt, and in
+  one, it only counts the part of a patch where a bird shows plainly.
+- The arrow changes nothing that the birds, the fox or the fog do. Its code can only read the world,
+  but no claim stops it from sending an order, as a key does.
 - Each call makes one ring, where its caller stands, and the wild fox goes by those.
 - The card is the followed bird's own, and its words, the marks on the meadow and their names match
   what that bird knows.
