@@ -1,6 +1,8 @@
 // The page while the viewer is away, and the browser takes its GPU.
-import test_tabs { css, wait }
-import ./viewing { Viewing }
+import random
+import shading
+import test_tabs { BrowserTab, becomes_true, css, wait }
+import ./viewing { Viewing, is_fur }
 
 with test_tabs
 
@@ -46,4 +48,52 @@ test "so does the search, and the card is still the same bird's" {
   expect name == [page.name] and view.shows_fox()
   expect view.tab.texts(css(".diary hgroup")) == ["{page.name} {page.doing} · {page.count}"]
   expect view.tab.texts(css(".tally p")) == ["{status.together} of 240 families together"]
+}
+
+// The hunt's clock, which isn't shown while the browser has no GPU to give.
+fn seconds_left(view: Viewing) -> Int? {
+  (minutes, seconds) = (try clock(view).first()).cut(':')
+  (try minutes.to_int()) * 60 + (try seconds?.to_int())
+}
+
+// Hides the tab, shows it, takes its GPU and waits, in any order. It ends with the tab shown, and
+// returns the longest that the meadow can have run. A frame can make up for a quarter of a second.
+fn go_away(tab: BrowserTab, edit dice: random.Rng) -> Duration {
+  var is_hidden = false, watched = 260ms
+  for _ in 0..6 {
+    if dice.below(2) == 0 {
+      if is_hidden { tab.show() } else { tab.hide() }
+      is_hidden = not is_hidden
+      watched += 260ms
+    }
+
+    if dice.below(2) == 0 { tab.lose_gpu(missing_for: [0s, 1s, 5s][dice.below(3)]) }
+    time = if is_hidden { [0s, 1s, 3s, 10m][dice.below(4)] } else { 250ms * dice.below(3) }
+    wait(time)
+    if not is_hidden { watched += time }
+  }
+
+  if is_hidden { tab.show() }
+  watched
+}
+
+test "however the tab and its GPU come and go, the hunt carries on from where it was" {
+  set_time_limit(5m)
+  var view = Viewing(), dice = random.new(each(0..2))
+  view.tab.resize(320, 320)
+  view.tab.press("h")
+  wait(1s)
+  for _ in 0..12 {
+    before = seconds_left(view) else panic("A hunt is on.")
+    watched = go_away(view.tab, edit dice)
+    expect becomes_true(10s, () => seconds_left(view) is not none)
+    back = seconds_left(view) else panic("It has just shown.")
+    expect 0 <= before - back <= watched.ms().ceil_div(1000)
+    expect becomes_true(10s, () => seconds_left(view) == back - 1)
+  }
+
+  // The fox has stood in the middle of the window all along.
+  view.pass(1s)
+  color = view.tab.color_at(css("canvas"), 158.0, 160.0)
+  expect is_fur(shading.rgb(F32(color.r), F32(color.g), F32(color.b)))
 }
