@@ -24,6 +24,9 @@ You are the fox. Left alone, it hunts by ear, and flushes the field again once t
 WASD go by their place on the keyboard. Where one of them types a shortcut, as Q does on a French
 keyboard, it only steers, and that shortcut's button has to be used.
 
+The meadow and any hunt wait while the tab is hidden or the browser has lost its GPU, for however
+long, and then carry on from where they were.
+
 ## The arrow
 
 When 20 families or fewer are still searching, a small arrow beside the fox points to the nearest
@@ -118,7 +121,8 @@ These are only tested:
   bird to be sent into the air, where it's silent, and any bird to land anywhere. Tests see that the
   fox flushes those that it treads or pounces on, that running past flushes no others, and that the
   alarm crosses the whole field.
-- The page keeps to one field. No claim stops it from starting a new one.
+- The page keeps to one field, and carries on with it however the tab is hidden and its GPU is lost.
+  No claim stops it from starting a new one.
 - The controls, the tally of families, and that the page's words fit a phone either way up.
 - In a hunt, the fox does nothing by itself, lies low as it's told, and is silent as it stalks. The
   clock, the count, the line after a pounce and the panel say what happened.

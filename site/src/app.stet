@@ -26,6 +26,7 @@ claim never uses Hunt.land except [Field.step]
 
 var screen: HTMLCanvasElement? = none
 var has_gpu: Bool? = none
+var gpus_lost = 0
 var status: Status? = none
 var names: List<Label> = []
 var way: Arrow? = none
@@ -37,6 +38,7 @@ task find_gpu {
     if @has_gpu == true {
       await gpu.lost()
       @has_gpu = none
+      @gpus_lost += 1
     }
 
     await sleep(2s)
@@ -58,10 +60,13 @@ task play {
 
 // Runs until the GPU is lost. Frame times are in milliseconds.
 fn animate(edit place: World, canvas: HTMLCanvasElement, started: F64) {
+  lost_before = @gpus_lost
   var picture = Scene(), last_frame = started, unspent = step_seconds / 4
   loop {
     now = await Window.next_frame()
-    if @has_gpu != true { return }
+
+    // A hidden tab may have a new GPU by its next frame, and the picture went with the old one.
+    if @gpus_lost != lost_before { return }
 
     graphics.resize_to_display(canvas, most_pixels: 3_000_000)
     place.resize(F32(max(canvas.width, 1)) / F32(max(canvas.height, 1)))
