@@ -90,3 +90,35 @@ test "the panel's buttons wait, but H, Escape and saving the best don't" {
     expect not is_open(tab) and clock(tab).is_empty() == (key == "escape")
   }
 }
+
+test "no press that begins in the panel's first second and a half does anything, then or later" {
+  set_time_limit(10m)
+  (held_by, held) = each((Pointer.mouse, "Hunt again"), (Pointer.finger, "Back to watching"))
+  buttons = ["Hunt again", "Back to watching"]
+  tab = hunting()
+  run_out(tab)
+  for pause in [0ms, 250ms, 500ms, 500ms, 240ms] {
+    wait(pause)
+    for label in buttons {
+      for pointer in Pointer.all {
+        pointer.click(tab, label)
+        for key in ["space", "enter"] { tab.press(key) }
+        expect is_open(tab) and tab.is_disabled(label)
+      }
+    }
+  }
+
+  held_by.press(tab, held)
+  wait(20ms)
+  expect buttons.all(label => tab.is_enabled(label))
+  held_by.lift(tab)
+
+  // The fox would go wild later than this if an order had reached the meadow.
+  wait(10s)
+  expect is_open(tab) and tab.count(css(".hint")) == 0
+  wait(750ms)
+  expect is_open(tab) and tab.count(css(".hint")) == 1
+
+  if held_by == :mouse { tab.press_in(held, "space") } else { held_by.click(tab, held) }
+  expect not is_open(tab)
+}
