@@ -56,6 +56,9 @@ quail or start another hunt.
 - **When time's up,** a panel gives the feathers and the best so far, which the browser remembers.
   If it can't, or what it holds is damaged, there's no best to begin with. Escape or "Give up" ends
   a hunt with no result. Either way, the fox hunts by itself again about twelve seconds later.
+- **The panel's buttons wait a second and a half,** and look unavailable meanwhile. A press that
+  begins in that time does nothing, even if it's let go later. H and Escape work at once, and the
+  best is saved at once.
 
 ## The rules
 
@@ -125,7 +128,8 @@ These are only tested:
   No claim stops it from starting a new one.
 - The controls, the tally of families, and that the page's words fit a phone either way up.
 - In a hunt, the fox does nothing by itself, lies low as it's told, and is silent as it stalks. The
-  clock, the count, the line after a pounce and the panel say what happened.
+  clock, the count, the line after a pounce and the panel say what happened, and the panel's buttons
+  wait.
 - **In a hunt, the picture gives away no bird on the ground where no call has cleared the fog.** A
   test draws two hunts that have the same fog and different birds. Where one has a bird or its
   footprints and the other has none, the pixels are the same. Others run the shaders' code on every

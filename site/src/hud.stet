@@ -15,6 +15,9 @@ import ./score { Score }
 import ./sound
 import ./world { Status }
 
+// How long the buttons of the "Time's up" panel are unavailable.
+const reading_time = 1.5s
+
 var listener = shortcuts.Listener()
 var shows_help = false
 var verdict: Verdict? = none
@@ -188,8 +191,20 @@ view IconButton(label: Str, action: Action, children: view()) {
   </button>
 }
 
-// The viewer may still be pouncing as this opens, so neither Space nor a tap outside it closes it.
+// The viewer may still be pouncing as this opens, so neither Space nor a tap outside it closes it,
+// and its buttons wait.
 view Ending(outcome: Verdict) {
+  var is_ready = false
+  var was_pressed_early = false
+
+  task hold_buttons {
+    await sleep(reading_time)
+    @is_ready = true
+  }
+
+  // A press that began too soon still makes a click as it lifts. A key's click has no count.
+  fn counts(click: PointerEvent) -> Bool { click.click_count == 0 or not @was_pressed_early }
+
   <dialog.AlertDialog
     class="ending"
     aria-label="Time's up"
@@ -208,9 +223,17 @@ view Ending(outcome: Verdict) {
       "Best so far: {score.in_feathers(outcome.best)}"
       if @saved_best.has_failed { ", which this browser couldn't save" }
     </p>
-    <footer>
-      <button class="primary" on.click={perform(:start_hunt)}>"Hunt again"</button>
-      <button on.click={return_to_meadow()}>"Back to watching"</button>
+    <footer on.pointerdown={@was_pressed_early = not @is_ready}>
+      <button
+        class="primary"
+        disabled={not @is_ready}
+        on.click={if counts(event) { perform(:start_hunt) }}
+      >
+        "Hunt again"
+      </button>
+      <button disabled={not @is_ready} on.click={if counts(event) { return_to_meadow() }}>
+        "Back to watching"
+      </button>
     </footer>
   </dialog.AlertDialog>
 }
