@@ -1,0 +1,107 @@
+// Steering keys that are held on the page while the fox is stopped. The twin is only told of those
+// that ought to move it.
+import shading { Vec2, vec2 }
+import test_tabs { css }
+import ./viewing { Viewing }
+
+with test_tabs
+
+fn is_low(view: Viewing) -> Bool { view.tab.attribute("Lie low", "aria-pressed") == "true" }
+
+// By the time that this returns, the birds near the fox have landed.
+fn hunting() -> Viewing {
+  var view = Viewing()
+  view.press("h", :start_hunt)
+  view.skip(8s)
+  view
+}
+
+fn repeat_for(edit view: Viewing, key: Str, seconds: Int) {
+  for _ in 0..seconds * 2 {
+    view.tab.key_repeat(key)
+    view.skip(500ms)
+  }
+}
+
+// The view lags behind a running fox, so where it's drawn shows which way it's going.
+fn expect_run(edit view: Viewing, heading: Vec2) {
+  view.twin.obey(:steer(heading, false))
+  view.pass_to_fox(2s)
+  expect view.twin.field.fox.speed > 7 and view.shows_fox()
+}
+
+fn expect_stand(edit view: Viewing) {
+  view.pass_to_fox(1s)
+  expect view.twin.field.fox.speed < 0.01 and view.shows_fox()
+}
+
+test "letting go of one of two opposite keys leaves the fox low" {
+  set_time_limit(5m)
+  (first, second, heading) =
+    each(("right", "left", vec2(-1, 0)), ("up", "down", vec2(0, 1)), ("a", "d", vec2(1, 0)))
+  var view = hunting()
+  for key in [first, second] { view.tab.key_down(key) }
+  view.tab.press("c")
+  view.tab.key_up(first)
+  repeat_for(edit view, second, 5)
+  expect is_low(view)
+
+  view.tab.key_up(second)
+  view.tab.key_down(second)
+  expect_run(edit view, heading)
+  expect not is_low(view)
+}
+
+test "pressing the opposite of a held key gets the fox up, and the two cancel" {
+  set_time_limit(5m)
+  var view = hunting()
+  view.tab.key_down("right")
+  view.tab.press("c")
+  view.skip(1s)
+  expect is_low(view)
+
+  view.tab.key_down("left")
+  expect_stand(edit view)
+  expect not is_low(view)
+  view.tab.key_up("left")
+  expect_run(edit view, vec2(1, 0))
+}
+
+// Right goes down for a hunt's last second, and is still repeating two seconds after it.
+fn holding_right_at_panel() -> Viewing {
+  var view = hunting()
+  view.skip(111s)
+  view.tab.key_down("right")
+  view.twin.obey(:steer(vec2(1, 0), false))
+  repeat_for(edit view, "right", 3)
+  view.twin.obey(:steer(vec2(0, 0), false))
+  view
+}
+
+test "a key that's held from one hunt into the next doesn't steer until it's pressed afresh" {
+  set_time_limit(10m)
+  var view = holding_right_at_panel()
+  view.tab.click("Hunt again")
+  view.twin.obey(:start_hunt)
+  repeat_for(edit view, "right", 6)
+  expect view.tab.texts(css("[role=timer]")) == ["1:54"]
+  expect_stand(edit view)
+
+  view.tab.press("c")
+  repeat_for(edit view, "right", 2)
+  expect is_low(view)
+  view.tab.key_up("right")
+  view.tab.key_down("right")
+  expect_run(edit view, vec2(1, 0))
+}
+
+test "nor does it keep the fox from going back to its own hunting" {
+  set_time_limit(10m)
+  var view = holding_right_at_panel()
+  view.tab.click("Back to watching")
+  repeat_for(edit view, "right", 5)
+  expect_stand(edit view)
+  expect view.tab.count(css(".hint")) == 0
+  repeat_for(edit view, "right", 5)
+  expect view.tab.count(css(".hint")) == 1
+}
