@@ -109,10 +109,10 @@ view Page() {
   <main
     class="dark"
     on.keydown={
-      controls.steer(event, true)
+      controls.press_key(event)
       hud.press(event)
     }
-    on.keyup={controls.steer(event, false)}
+    on.keyup={controls.note_key(event, false)}
   >
     <canvas
       id="meadow"

@@ -1,13 +1,13 @@
 // Turns the pointer and the steering keys into Inputs, which wait here for the next frame.
-import shading { Vec2, vec2 }
+import shading { Vec2 }
 import extra/gestures
-import ./keys
+import ./keys { Keyboard }
 import ./touch { Fingers }
 import ./world { Input }
 
 var inputs: List<Input> = []
 var fingers = Fingers()
-var held_keys: List<Text> = []
+var keyboard = Keyboard()
 
 pub fn send(input: Input) { @inputs.push(input) }
 
@@ -26,18 +26,13 @@ pub fn turn_wheel(event: PointerEvent) {
   send(:zoom(F32(gestures.wheel(event, always_zooms: true).scale)))
 }
 
-pub fn steer(event: KeyEvent, is_down: Bool) {
-  @held_keys.retain(code => code != event.code)
-  if is_down and keys.steers(event) { @held_keys.push(event.code) }
+pub fn press_key(key: KeyEvent) { @inputs.append(@keyboard.press(key)) }
 
-  var heading = vec2(0, 0)
-  for code in @held_keys { heading += keys.heading_of(code) }
-  send(:steer(heading, event.shift))
-}
+pub fn note_key(key: KeyEvent, is_down: Bool) { send(@keyboard.note(key, is_down)) }
 
 // Call this when the page stops hearing keys, since it won't be told that they've been let go.
 pub fn release_keys() {
-  @held_keys.clear()
+  @keyboard = Keyboard()
   send(:steer(Vec2.zero(), false))
 }
 

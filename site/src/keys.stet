@@ -1,6 +1,7 @@
 // What each key means.
 import shading { Vec2, vec2 }
 import widgets/shortcuts { Command, Listener }
+import ./world { Input }
 
 pub type Action =
   | pounce
@@ -34,7 +35,7 @@ const synonyms: List<Command<Action>> = [
 ]
 
 // Keys are known by their place on the keyboard, so W, A, S and D work in any layout.
-pub table heading_of(code: Str) -> Vec2 {
+table heading_of(code: Str) -> Vec2 {
   "ArrowUp" or "KeyW"    => vec2(0, -1)
   "ArrowDown" or "KeyS"  => vec2(0, 1)
   "ArrowLeft" or "KeyA"  => vec2(-1, 0)
@@ -42,8 +43,24 @@ pub table heading_of(code: Str) -> Vec2 {
   else                   => vec2(0, 0)
 }
 
-pub fn steers(key: KeyEvent) -> Bool {
+fn steers(key: KeyEvent) -> Bool {
   not (key.ctrl or key.meta or key.alt) and heading_of(key.code) != Vec2.zero()
+}
+
+// `held` has the codes of the steering keys that are down.
+pub type Keyboard { held: List<Text> = [] }
+
+pub fn Keyboard.new() -> Keyboard { Keyboard {} }
+
+pub fn Keyboard.press(edit self, key: KeyEvent) -> List<Input> { [@note(key, true)] }
+
+pub fn Keyboard.note(edit self, key: KeyEvent, is_down: Bool) -> Input {
+  @held.retain(code => code != key.code)
+  if is_down and steers(key) { @held.push(key.code) }
+
+  var heading = vec2(0, 0)
+  for code in @held { heading += heading_of(code) }
+  :steer(heading, key.shift)
 }
 
 // Shift is for creeping, so it makes no difference here.
