@@ -52,7 +52,10 @@ quail or start another hunt.
   For three seconds, a line says what came of the pounce.
 - **C, or "Lie low", stops the fox and makes it crouch.** A drag then only rolls the fog, and a tap
   beyond its leap makes it creep within reach and pounce. It gets up at C or the button again, a
-  steering key, a pounce or the hunt's end.
+  fresh press of a steering key, a pounce or the hunt's end.
+- **The fox stops as a hunt begins or ends, or as it lies low.** No steering key then moves it until
+  one is pressed afresh. Only a steering key going down counts, and not a repeat, letting go or
+  Shift. After that, all the keys that are down steer together, and opposite ones cancel.
 - **When time's up,** a panel gives the feathers and the best so far, which the browser remembers.
   If it can't, or what it holds is damaged, there's no best to begin with. Escape or "Give up" ends
   a hunt with no result. Either way, the fox hunts by itself again about twelve seconds later.
@@ -174,8 +177,6 @@ The brief leaves these open.
 
 The hunt's ticket leaves these open.
 
-- The fox stops as a hunt begins or ends, or as it lies low. A key that was already down then does
-  nothing until a steering key is pressed afresh.
 - A fox that's sent to a far place while it lies low stays low until it leaps, so the fog can be
   rolled on the way.
 - The line after a pounce and the marks of alarm only come with a hunt. A mark shows whenever its

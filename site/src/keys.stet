@@ -52,8 +52,13 @@ pub type Keyboard { held: List<Text> = [] }
 
 pub fn Keyboard.new() -> Keyboard { Keyboard {} }
 
-pub fn Keyboard.press(edit self, key: KeyEvent) -> List<Input> { [@note(key, true)] }
+// Only a steering key going down is a fresh press. A repeat, letting go and Shift aren't.
+pub fn Keyboard.press(edit self, key: KeyEvent) -> List<Input> {
+  steering = @note(key, true)
+  if steers(key) and not key.repeat { [:take_reins, steering] } else { [steering] }
+}
 
+// Keeps track of a key, without counting it as a fresh press.
 pub fn Keyboard.note(edit self, key: KeyEvent, is_down: Bool) -> Input {
   @held.retain(code => code != key.code)
   if is_down and steers(key) { @held.push(key.code) }

@@ -23,9 +23,14 @@ fn repeat_for(edit view: Viewing, key: Str, seconds: Int) {
   }
 }
 
+fn steer_twin(edit view: Viewing, heading: Vec2) {
+  view.twin.obey(:take_reins)
+  view.twin.obey(:steer(heading, false))
+}
+
 // The view lags behind a running fox, so where it's drawn shows which way it's going.
 fn expect_run(edit view: Viewing, heading: Vec2) {
-  view.twin.obey(:steer(heading, false))
+  steer_twin(edit view, heading)
   view.pass_to_fox(2s)
   expect view.twin.field.fox.speed > 7 and view.shows_fox()
 }
@@ -72,7 +77,7 @@ fn holding_right_at_panel() -> Viewing {
   var view = hunting()
   view.skip(111s)
   view.tab.key_down("right")
-  view.twin.obey(:steer(vec2(1, 0), false))
+  steer_twin(edit view, vec2(1, 0))
   repeat_for(edit view, "right", 3)
   view.twin.obey(:steer(vec2(0, 0), false))
   view

@@ -16,12 +16,14 @@ const steps_per_sweep = 5
 const steering_reach: F32 = 10
 
 // What the viewer can do. A point runs from (0, 0) to (1, 1) across the window. The fox goes on to
-// the last point that was held, unless that hold is called off.
+// the last point that was held, unless that hold is called off. `steer` says where the keys that
+// are down point, and `take_reins` that one of them has just been pressed afresh.
 pub type Input =
   | hold(point: Vec2)
   | let_go
   | call_off
   | tap(point: Vec2)
+  | take_reins
   | steer(heading: Vec2, is_creeping: Bool)
   | pounce
   | zoom(factor: F32)
@@ -145,6 +147,10 @@ pub fn World.obey(edit self, input: Input) {
       @field.command(:stand)
     }
     :tap(point) => @field.command(:spring(@camera.place_under(point), @pace()))
+    :take_reins => {
+      @ignores_keys = false
+      @field.get_up()
+    }
     :steer(heading, is_creeping) => @steer(heading, is_creeping)
     :pounce => @field.command(:spring(@field.fox.at() + @field.fox.facing * 6, @pace()))
     :zoom(factor) => @camera.zoom(factor)
@@ -172,13 +178,6 @@ pub fn World.obey(edit self, input: Input) {
 fn World.drop_reins(edit self) { (@hand, @swept_from, @ignores_keys) = (none, none, true) }
 
 fn World.steer(edit self, heading: Vec2, is_creeping: Bool) {
-  // Shift comes here too, and so do keys that repeat or are let go.
-  is_pressed = (heading - @heading).dot(heading) > 0
-  if is_pressed {
-    @ignores_keys = false
-    @field.get_up()
-  }
-
   is_released = heading == Vec2.zero() and @is_steered()
   if is_released and not @field.fox.is_about_to_leap() { @field.command(:stand) }
   (@heading, @is_creeping) = (heading, is_creeping)

@@ -196,6 +196,7 @@ fn input_of(kind: u8, x: i8, y: i8) -> Input {
     :let_go,
     :call_off,
     :tap(point),
+    :take_reins,
     :steer(point.map(shading.sign), y > x),
     :pounce,
     :zoom(shading.exp(point.x * 3)),
@@ -206,7 +207,7 @@ fn input_of(kind: u8, x: i8, y: i8) -> Input {
     :give_up,
     :lie_low_or_get_up,
   ]
-  inputs[kind % 14]
+  inputs[kind % 15]
 }
 
 test "whatever the viewer does, the fox stays in one piece and no bird is lost" {
@@ -214,7 +215,7 @@ test "whatever the viewer does, the fox stays in one piece and no bird is lost" 
   var world = World(), dice = random.new(each(0..4))
   population = world.field.figures.size
   for _ in 0..300 {
-    world.obey(input_of(u8(dice.below(14)), i8(dice.below(255) - 127), i8(dice.below(255) - 127)))
+    world.obey(input_of(u8(dice.below(15)), i8(dice.below(255) - 127), i8(dice.below(255) - 127)))
     run(edit world, F32(dice.below(4)) * 0.1)
     hunter = world.field.fox
     expect (hunter.spine[6] - hunter.at()).length() < 3.2
@@ -275,6 +276,7 @@ test "a hunt stops a fox that's being led, until something is pressed afresh" {
 
   run(edit world, 2)
   expect world.field.fox.speed < 0.01
+  if order is :steer(_, _) { world.obey(:take_reins) }
   world.obey(order)
   run(edit world, 1)
   expect world.field.fox.speed > 5
@@ -285,6 +287,7 @@ test "however a hunt ends, the meadow carries on, and the fox goes wild twelve s
   gives_up = each(true, false)
   var world = hunting()
   run(edit world, 118)
+  world.obey(:take_reins)
   world.obey(:steer(vec2(1, 0), true))
   run(edit world, 2 - step_seconds / 2)
   expect world.field.is_hunt_on()
@@ -359,7 +362,7 @@ test "a fox that lies low blinds a bird without a move or a sound, and then cree
 
 test "the fox gets up at a second order, a steering key, a pounce or the end of the hunt" {
   set_time_limit(2m)
-  order: Input? = each(:lie_low_or_get_up, :steer(vec2(0, 1), true), :pounce, :give_up, none)
+  order: Input? = each(:lie_low_or_get_up, :take_reins, :pounce, :give_up, none)
   var world = lying_low()
   expect world.field.fox.is_low
   if order is some(input) { world.obey(input) } else { run(edit world, 104.9) }
@@ -369,6 +372,7 @@ test "the fox gets up at a second order, a steering key, a pounce or the end of 
 
 test "a running fox stops to lie low, and neither Shift nor a key that was already down gets it up" {
   var world = hunting()
+  world.obey(:take_reins)
   world.obey(:steer(vec2(1, 1), false))
   run(edit world, 1)
   world.obey(:lie_low_or_get_up)
