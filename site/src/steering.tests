@@ -110,3 +110,21 @@ test "nor does it keep the fox from going back to its own hunting" {
   repeat_for(edit view, "right", 5)
   expect view.tab.count(css(".hint")) == 1
 }
+
+test "after a fresh press, the keys that steer are those that are down, whatever the panel heard" {
+  set_time_limit(10m)
+  var view = hunting()
+  for key in ["right", "up"] { view.tab.key_down(key) }
+  view.tab.press("c")
+  view.skip(113s)
+  view.tab.key_up("up")
+  view.tab.key_down("down")
+  expect_stand(edit view)
+
+  // Pressing H stops any other key from repeating.
+  view.press("h", :start_hunt)
+  view.skip(7s)
+  expect_stand(edit view)
+  view.tab.key_down("left")
+  expect_run(edit view, vec2(0, 1))
+}
