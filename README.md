@@ -177,6 +177,8 @@ The brief leaves these open.
 
 The hunt's ticket leaves these open.
 
+- A steering key that goes down while the panel is open isn't a fresh press, but is among the keys
+  that are down if it's still held at the next one.
 - A fox that's sent to a far place while it lies low stays low until it leaps, so the fog can be
   rolled on the way.
 - The line after a pounce and the marks of alarm only come with a hunt. A mark shows whenever its

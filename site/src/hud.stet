@@ -58,7 +58,6 @@ fn return_to_meadow() {
 
 // Call this once, when a hunt has run its full time.
 pub fn end_hunt(feathers: Size) {
-  controls.release_keys()
   controls.release_fingers()
   @shows_help = false
   @verdict = @saved_best.change(it => it.enter(Feathers(feathers)))
@@ -210,6 +209,9 @@ view Ending(outcome: Verdict) {
     aria-label="Time's up"
     on.close={return_to_meadow()}
     on.keydown={
+      // The page hears keys come up in here, but not go down. They may be held into the next hunt.
+      controls.note_key(event, true)
+
       // The other shortcuts would take Escape and Space from the dialog.
       if event.key is "h" | "H" { press(event) }
     }
