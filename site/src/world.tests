@@ -393,3 +393,34 @@ test "a fox that's told to lie low in mid-leap does so where it lands" {
   run(edit world, 2)
   expect world.field.fox.is_low and world.field.fox.crouch > 0.99
 }
+
+fn is_at_rest(world: World) -> Bool {
+  world.field.fox.speed < 0.01 and world.field.fox.as_prowler().noise == 0
+}
+
+test "a drag that's let go beyond the meadow's edge leaves the fox at rest beside it" {
+  set_time_limit(2m)
+  point = each(vec2(0.5, 7.0 / 6), vec2(7.0 / 6, 0.5), vec2(-1.0 / 6, -1.0 / 6))
+  var world = hunting()
+  world.obey(:hold(point))
+  run(edit world, 25)
+  world.obey(:let_go)
+  for seconds in [F32(5), F32(60)] {
+    run(edit world, seconds)
+    at = world.field.fox.at()
+    expect is_at_rest(world)
+    if point.y > 1 { expect at.y > 158 }
+    if point.x > 1 { expect at.x > 238 }
+    if point.x < 0 { expect at.x < 2 and at.y < 2 }
+  }
+}
+
+test "in the middle of the meadow, a drag that's let go outside the window sends the fox there" {
+  var world = hunting()
+  place = world.camera.place_under(vec2(0.3, 7.0 / 6))
+  world.obey(:hold(vec2(0.3, 7.0 / 6)))
+  world.step()
+  world.obey(:let_go)
+  run(edit world, 12)
+  expect is_at_rest(world) and (world.field.fox.at() - place).length() < 1
+}
