@@ -424,3 +424,26 @@ test "in the middle of the meadow, a drag that's let go outside the window sends
   run(edit world, 12)
   expect is_at_rest(world) and (world.field.fox.at() - place).length() < 1
 }
+
+// A tap can slip a little way out of the window, and a drag any way at all.
+test "wherever the pointer is let go, at any zoom, the fox comes to rest as near as it can" {
+  set_time_limit(5m)
+  (across, down) = (each(0..3), each(0..3))
+  var world = hunting(), dice = random.new(across * 3 + down)
+  for is_tap in [false, true] {
+    world.resize(shading.exp(F32(dice.float()) * 2 - 1))
+    world.obey(:zoom(shading.exp(F32(dice.float()) * 3 - 1.8)))
+    beyond = F32(dice.float()) * if is_tap { 0.2 } else { 2 }
+    point = vec2(F32(across - 1), F32(down - 1)) * (0.5 + beyond) + 0.5
+    world.obey(:hold(point))
+    run(edit world, if is_tap { 0.2 } else { F32(dice.below(25)) })
+    place = Spot.from_meters(world.camera.place_under(point)).meters()
+    world.step()
+    world.obey(:let_go)
+    if is_tap { world.obey(:tap(point)) }
+
+    run(edit world, (place - world.field.fox.at()).length() / sprint + 12)
+    expect world.field.is_hunt_on() and is_at_rest(world)
+    expect (world.field.fox.at() - place).length() < 2.3
+  }
+}
