@@ -24,6 +24,9 @@ You are the fox. Left alone, it hunts by ear, and flushes the field again once t
 WASD go by their place on the keyboard. Where one of them types a shortcut, as Q does on a French
 keyboard, it only steers, and that shortcut's button has to be used.
 
+A drag may leave the window. If it points beyond the meadow, the fox goes as near as it can, and
+comes to rest within about 2 m of the edge.
+
 The meadow and any hunt wait while the tab is hidden or the browser has lost its GPU, for however
 long, and then carry on from where they were.
 
@@ -122,7 +125,8 @@ These are only tested:
   far and often a family has been scattered, it meets within ten minutes of being left in peace.
 - Luck doesn't favor a near fox. The proof compares two beliefs under one roll of the dice. Tests
   count the calls over many rolls, with a noisy fox on each side.
-- The fox reports where it really is, and is heard when it runs but not when it creeps.
+- The fox reports where it really is, and is heard when it runs but not when it creeps. No drag
+  that's been let go leaves it running on the spot.
 - Which birds are flushed, apart from the lost ones under a pounce. The proofs would allow any other
   bird to be sent into the air, where it's silent, and any bird to land anywhere. Tests see that the
   fox flushes those that it treads or pounces on, that running past flushes no others, and that the

@@ -146,7 +146,7 @@ pub fn World.obey(edit self, input: Input) {
       (@hand, @swept_from) = (none, none)
       @field.command(:stand)
     }
-    :tap(point) => @field.command(:spring(@camera.place_under(point), @pace()))
+    :tap(point) => @field.command(:spring(@goal_under(point), @pace()))
     :take_reins => {
       @ignores_keys = false
       @field.get_up()
@@ -211,11 +211,14 @@ fn World.sweep_fog(edit self) {
 
 fn World.lead_fox(edit self) {
   if @hand is some(point) {
-    @field.command(:walk(@camera.place_under(point), @pace()))
+    @field.command(:walk(@goal_under(point), @pace()))
   } else if @is_steered() {
     @field.command(:walk(@field.fox.at() + @heading.normalize_or_zero() * steering_reach, @pace()))
   }
 }
+
+// The pointer can leave the window, and a fox that's sent where it can't get to never stops.
+fn World.goal_under(self, point: Vec2) -> Vec2 { fox.within_bounds(@camera.place_under(point)) }
 
 fn World.pace(self) -> F32 {
   if @is_creeping or @field.fox.is_low { creep } else { sprint }

@@ -41,6 +41,9 @@ pub fn Fox.new(at: Vec2) -> Fox {
   fox
 }
 
+// The nearest place that a fox can get to, since it keeps a meter from the meadow's edge.
+pub fn within_bounds(place: Vec2) -> Vec2 { place.max(vec2(1, 1)).min(meadow_meters - 1) }
+
 pub fn Fox.at(self) -> Vec2 { @spine[0] }
 
 // From 0 on the ground to 1 at the top of a leap.
@@ -74,7 +77,7 @@ pub fn Fox.step(edit self, seconds: F32, time: F32) -> Bool {
 
   is_leaping = @leap is not none
   if is_leaping { @soar(seconds) } else { @follow_plan(seconds) }
-  @spine[0] = @at().max(vec2(1, 1)).min(meadow_meters - 1)
+  @spine[0] = within_bounds(@at())
   @trail_body(seconds, time)
   @crouch += ((if @is_low and not is_leaping { 1 } else { 0 }) - @crouch) * (1 - exp(-10 * seconds))
   is_leaping and @leap is none
