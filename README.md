@@ -106,6 +106,10 @@ every sixth step is a tick, when the birds act and then look and listen.
   tap never adds time, and asking to flush, follow or start again changes nothing. No claim says
   that holding the pointer or a key leaves the clock alone, or that the steps come 60 to the second
   and so make two minutes.
+- **A stopped fox waits for a fresh steering key** (world.stet). The keys are ignored from a hunt's
+  start or end, or from lying low, exactly until a fresh press, which always gets the fox up.
+  Meanwhile, a change in the keys that are down changes nothing in the field. Telling a fresh press
+  from a repeat, letting go or Shift is only tested, and so is that the fox then stays where it is.
 - **Only more feathers make a new best,** and no result lowers it (best.stet). Saving it, reading it
   back, and counting just the hunts that ran their time are only tested.
 - **The arrow never leads to a family that's together,** or shows while a quail is followed

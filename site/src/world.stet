@@ -138,6 +138,18 @@ pub fn World.obey(edit self, input: Input) {
     identical(self, old self)
   }
 
+  // The keys are ignored from when the fox is stopped until one is pressed afresh. Meanwhile, what
+  // they do changes nothing in the field.
+  spec is_stopped = if (old @field).is_hunt_on() {
+    input is :give_up or (input is :lie_low_or_get_up and not (old @field).fox.is_low)
+  } else {
+    input is :start_hunt
+  }
+
+  claim @ignores_keys == (is_stopped or (old @ignores_keys and input is not :take_reins))
+  claim if old @ignores_keys and input is :steer(_, _) { identical(@field, old @field) }
+  claim if input is :take_reins { not @field.fox.is_low }
+
   if not is_allowed(input, @field.is_hunt_on()) { return }
   match input {
     :hold(point) => (@hand, @swept_from) = (point, @swept_from else point)
@@ -186,6 +198,9 @@ fn World.steer(edit self, heading: Vec2, is_creeping: Bool) {
 fn World.is_steered(self) -> Bool { @heading != Vec2.zero() and not @ignores_keys }
 
 pub fn World.step(edit self) {
+  claim @ignores_keys
+    == (old @ignores_keys or ((old @field).is_hunt_on() and not @field.is_hunt_on()))
+
   // A pounce that's been ordered from close by is allowed to start, even while the fox is steered.
   if not @field.fox.is_about_to_leap() and not @field.fox.is_low { @lead_fox() }
   if @field.steps % steps_per_sweep == 0 { @sweep_fog() }
@@ -210,6 +225,8 @@ fn World.sweep_fog(edit self) {
 }
 
 fn World.lead_fox(edit self) {
+  claim if old @ignores_keys and old @hand is none { identical(self, old self) }
+
   if @hand is some(point) {
     @field.command(:walk(@goal_under(point), @pace()))
   } else if @is_steered() {
