@@ -170,6 +170,14 @@ The owner has settled these.
 - A family at home doesn't search again when fog hides one of it. A bird's card goes by what that
   bird sees, so it can then read "5 of 6 together".
 - A call's patch is clear only to the viewer. Birds see no farther in it.
+- The arrow may lie over the tally or a button, and a tap there presses the button.
+- In a hunt, the arrow passes over hidden birds. It goes only by the lost birds that are in the air
+  or well inside a call's patch, in the window or beyond it. A hidden bird doesn't draw the arrow,
+  and doesn't put it out by being near, since either would give that bird away.
+- A fox keeps the pace that it was sent at, so Shift doesn't slow one that's already on its way.
+- Space in mid-leap aims 6 m from where the fox is then, so the second leap can be short.
+- "Flush the field" may take the place of "Give up".
+- Families that nest far apart may share a color.
 
 The brief leaves these open.
 
@@ -196,14 +204,10 @@ The hunt's ticket leaves these open.
   birds than the field can have, counts as damaged. One that can't be saved lasts for the visit.
 - Names that would cover each other are stacked below their marks.
 
-The arrow's ticket leaves these open.
+The arrow's ticket leaves this open.
 
-- **It doesn't mention hunts,** where the picture must never give away a lost bird on the ground
-  that no call has uncovered. That rule comes first. So in a hunt the arrow goes only by the lost
-  birds that are in the air or well inside a call's patch, in the window or beyond it. A hidden bird
-  doesn't draw the arrow, and doesn't put it out by being near, since that would give it away too.
 - The arrow stays inside the window when the fox is at its edge, or the view is still on its way
-  back from a quail. It lies over the tally and the buttons if the fox goes under those.
+  back from a quail.
 
 ## The code
 
