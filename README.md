@@ -25,7 +25,9 @@ WASD go by their place on the keyboard. Where one of them types a shortcut, as Q
 keyboard, it only steers, and that shortcut's button has to be used.
 
 A drag may leave the window. If it points beyond the meadow, the fox goes as near as it can, and
-comes to rest within about 2 m of the edge.
+comes to rest within about 2 m of the edge. A steering key that's held against the edge keeps the fox
+running. Opening the help, or leaving the window, makes the page forget the held keys until they
+repeat.
 
 The meadow and any hunt wait while the tab is hidden or the browser has lost its GPU, for however
 long, and then carry on from where they were.
