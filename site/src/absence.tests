@@ -2,7 +2,7 @@
 import random
 import shading
 import test_tabs { BrowserTab, becomes_true, css, wait }
-import ./viewing { Viewing, is_fur }
+import ./testing/viewing { Viewing, is_fur }
 
 with test_tabs
 

@@ -4,7 +4,7 @@ import test_tabs { css, open_tab, wait }
 import ./rules/knot
 import ./rules/spot
 import ./scene/feathers
-import ./viewing { Viewing, is_brown, is_fog, is_fur, is_grass, likeness }
+import ./testing/viewing { Viewing, is_brown, is_fog, is_fur, is_grass, likeness }
 
 with test_tabs
 

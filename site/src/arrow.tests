@@ -1,4 +1,5 @@
 import ./field/lead { beside_fox, fox_spot, lost_at, meadow_of }
+import ./testing/playing { point_of, run, searching, world_in_hunt }
 
 const phone: Vec2 = vec2(400, 800)
 
@@ -37,146 +38,138 @@ test "the arrow stays in the window, even if the fox is outside it" {
   expect 22 <= at.x <= 378 and 30 <= at.y <= 770
 }
 
-fn run(edit scene: World, steps: Size) {
-  for _ in 0..steps { scene.step() }
-}
-
-fn searching(scene: World) -> Size { 240 - scene.status().together }
-
 // Each lost bird, with its family's number.
-fn lost_birds(scene: World) -> List<(Size, Bird)> {
-  scene.field.figures.filter_map(figure => {
-    covey = scene.field.flock.families[figure.family]
+fn lost_birds(world: World) -> List<(Size, Bird)> {
+  world.field.figures.filter_map(figure => {
+    covey = world.field.flock.families[figure.family]
     if covey.home is none { (figure.family, covey.birds[figure.rank]) } else { none }
   })
 }
 
-fn gap(at: Spot, scene: World) -> F32 { (at.meters() - scene.field.fox.at()).length() }
+fn gap(at: Spot, world: World) -> F32 { (at.meters() - world.field.fox.at()).length() }
 
 // The ticket's rule, to within the centimeter that the fox's place is rounded to. Returns whether
 // there's an arrow.
-fn expect_ticket(scene: World) -> ignorable Bool {
-  lost = lost_birds(scene)
-  nearest = lost.map(((_, member)) => gap(member.at, scene)).min() else 0
-  if lead_of(scene) is some(found) {
-    expect searching(scene) <= 20 and nearest > 9.99 and gap(found.at, scene) < nearest + 0.02
+fn expect_ticket(world: World) -> ignorable Bool {
+  lost = lost_birds(world)
+  nearest = lost.map(((_, member)) => gap(member.at, world)).min() else 0
+  if lead_of(world) is some(found) {
+    expect searching(world) <= 20 and nearest > 9.99 and gap(found.at, world) < nearest + 0.02
     expect lost.any(((family, member)) => family == found.family and member.at == found.at)
     return true
   }
 
-  expect searching(scene) > 20 or nearest < 10.01
+  expect searching(world) > 20 or nearest < 10.01
   false
 }
 
 // Birds are slow to meet beside the fox, so it often has one within 10 m. This sends it well away.
-fn lead_to_corner(edit scene: World) {
-  scene.obey(:hold(vec2(0, 0)))
-  run(edit scene, 30 * 60)
-  scene.obey(:call_off)
+fn lead_to_corner(edit world: World) {
+  world.obey(:hold(vec2(0, 0)))
+  run(edit world, 30s)
+  world.obey(:call_off)
 }
 
 test "the arrow comes with the 20th family, keeps up, and goes after another flush" {
   set_time_limit(5m)
-  var scene = World()
-  run(edit scene, 10 * 60)
-  scene.obey(:flush)
-  lead_to_corner(edit scene)
-  while searching(scene) > 20 {
-    expect lead_of(scene) is none
-    scene.obey(:call_off)
-    scene.step()
+  var world = World()
+  run(edit world, 10s)
+  world.obey(:flush)
+  lead_to_corner(edit world)
+  while searching(world) > 20 {
+    expect lead_of(world) is none
+    world.obey(:call_off)
+    world.step()
   }
 
   // The fox stands, then goes back to its own hunting, and then is led.
   var shown_wild = 0, shown_led = 0
-  expect expect_ticket(scene)
+  expect expect_ticket(world)
   for step in 0..20 * 60 {
-    if step == 18 * 60 { scene.obey(:hold(vec2(0.9, 0.2))) }
-    scene.step()
-    if not expect_ticket(scene) { continue }
-    if scene.field.is_fox_wild() { shown_wild += 1 } else if step > 18 * 60 { shown_led += 1 }
+    if step == 18 * 60 { world.obey(:hold(vec2(0.9, 0.2))) }
+    world.step()
+    if not expect_ticket(world) { continue }
+    if world.field.is_fox_wild() { shown_wild += 1 } else if step > 18 * 60 { shown_led += 1 }
   }
 
-  expect shown_wild > 100 and shown_led > 100 and lead_of(scene) is not none
-  scene.obey(:follow_quail)
-  expect lead_of(scene) is none
-  scene.obey(:follow_fox)
-  expect expect_ticket(scene)
+  expect shown_wild > 100 and shown_led > 100 and lead_of(world) is not none
+  world.obey(:follow_quail)
+  expect lead_of(world) is none
+  world.obey(:follow_fox)
+  expect expect_ticket(world)
 
-  scene.obey(:flush)
-  while searching(scene) <= 20 {
-    scene.step()
-    expect_ticket(scene)
+  world.obey(:flush)
+  while searching(world) <= 20 {
+    world.step()
+    expect_ticket(world)
   }
 
-  expect lead_of(scene) is none
+  expect lead_of(world) is none
 }
 
 test "after a pounce in a calm field, the arrow shows only while that whole family is 10 m off" {
   set_time_limit(5m)
-  var scene = World()
-  lead_to_corner(edit scene)
-  while searching(scene) > 0 {
-    scene.obey(:call_off)
-    run(edit scene, 60)
+  var world = World()
+  lead_to_corner(edit world)
+  while searching(world) > 0 {
+    world.obey(:call_off)
+    run(edit world, 1s)
   }
 
-  expect lead_of(scene) is none
-  prey = scene.field.figures.min_by(figure => (figure.after.at - scene.field.fox.at()).length())
+  expect lead_of(world) is none
+  prey = world.field.figures.min_by(figure => (figure.after.at - world.field.fox.at()).length())
   roost = copy (prey else panic("There are birds."))
-  view = scene.camera.view()
-  scene.obey(:tap((roost.after.at - view.top_left) / view.size))
-  while searching(scene) == 0 { scene.step() }
-  expect searching(scene) == 1 and lead_of(scene) is none
+  world.obey(:tap(point_of(world, roost.after.at)))
+  while searching(world) == 0 { world.step() }
+  expect searching(world) == 1 and lead_of(world) is none
 
   // The fox backs off along the meadow's edge, since no bird would call beside it.
   var shown = 0, arrived = 0
   for step in 0..300 * 60 {
-    if searching(scene) == 0 { break }
-    if expect_ticket(scene) { shown += 1 } else { arrived += 1 }
-    expect (lead_of(scene)?.family else roost.family) == roost.family
-    scene.obey(if 5 * 60 < step < 15 * 60 { :hold(vec2(1, 0)) } else { :call_off })
-    scene.step()
+    if searching(world) == 0 { break }
+    if expect_ticket(world) { shown += 1 } else { arrived += 1 }
+    expect (lead_of(world)?.family else roost.family) == roost.family
+    world.obey(if 5 * 60 < step < 15 * 60 { :hold(vec2(1, 0)) } else { :call_off })
+    world.step()
   }
 
-  expect shown > 60 and arrived > 60 and searching(scene) == 0 and lead_of(scene) is none
+  expect shown > 60 and arrived > 60 and searching(world) == 0 and lead_of(world) is none
 }
 
 // Whether a call was made so near that its patch might reach a place.
-fn is_near_call(at: Spot, scene: World, reach: F32) -> Bool {
-  scene.field.calls.any(call => (call.at - at.meters()).length() < reach)
+fn is_near_call(at: Spot, world: World, reach: F32) -> Bool {
+  world.field.calls.any(call => (call.at - at.meters()).length() < reach)
 }
 
 test "late in a hunt, the arrow leads to callers, and takes no notice of birds under the fog" {
   set_time_limit(5m)
-  var scene = World(), shown = 0, past_hidden = 0, withheld = 0
-  scene.obey(:start_hunt)
-  if each(false, true) { lead_to_corner(edit scene) }
-  while scene.field.is_hunt_on() {
-    found = lead_of(scene)
-    if searching(scene) > 20 {
+  var world = world_in_hunt(), shown = 0, past_hidden = 0, withheld = 0
+  if each(false, true) { lead_to_corner(edit world) }
+  while world.field.is_hunt_on() {
+    found = lead_of(world)
+    if searching(world) > 20 {
       expect found is none
     } else {
-      lost = lost_birds(scene).map(((_, member)) => member)
+      lost = lost_birds(world).map(((_, member)) => member)
       plain = lost.filter(member => {
-        has_called = member.act == :keep_still and 5 <= scene.field.tick() - member.called_at <= 20
-        member.is_flying() or (has_called and is_near_call(member.at, scene, 0.5))
+        has_called = member.act == :keep_still and 5 <= world.field.tick() - member.called_at <= 20
+        member.is_flying() or (has_called and is_near_call(member.at, world, 0.5))
       })
 
       if found is some(target) {
         expect lost.any(
           member => member.at == target.at
-            and (member.is_flying() or is_near_call(member.at, scene, 6))
+            and (member.is_flying() or is_near_call(member.at, world, 6))
         )
-        expect plain.all(member => gap(member.at, scene) > gap(target.at, scene) - 0.02)
+        expect plain.all(member => gap(member.at, world) > gap(target.at, world) - 0.02)
         shown += 1
-        if lost.any(member => gap(member.at, scene) < gap(target.at, scene) - 5) {
+        if lost.any(member => gap(member.at, world) < gap(target.at, world) - 5) {
           past_hidden += 1
         }
       } else {
         is_there = lost.any(member => {
-          gap(member.at, scene) < 10.01
-            and (member.is_flying() or is_near_call(member.at, scene, 6))
+          gap(member.at, world) < 10.01
+            and (member.is_flying() or is_near_call(member.at, world, 6))
         })
 
         expect plain.is_empty() or is_there
@@ -184,11 +177,11 @@ test "late in a hunt, the arrow leads to callers, and takes no notice of birds u
       }
     }
 
-    run(edit scene, 5)
+    for _ in 0..5 { world.step() }
   }
 
   expect shown > 50 and past_hidden > 20 and withheld > 0
 
   // Once it's over, every lost bird counts again.
-  expect_ticket(scene)
+  expect_ticket(world)
 }

@@ -1,7 +1,7 @@
 // These give the page real events and its twin the Inputs that they stand for, and compare the two.
 import shading { vec2 }
 import test_tabs { css }
-import ./viewing { Viewing, is_fog, is_fur }
+import ./testing/viewing { Viewing, is_fog, is_fur }
 
 with test_tabs
 

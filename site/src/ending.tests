@@ -1,6 +1,6 @@
 // The panel that opens when time's up, under a viewer who is still playing.
 import test_tabs { BrowserTab, becomes_true, css, wait }
-import ./viewing { Viewing }
+import ./testing/viewing { Viewing }
 
 with test_tabs
 

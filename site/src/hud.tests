@@ -3,7 +3,7 @@ import test_tabs { css, role }
 import ./field/poses { Figure }
 import ./rules/bird { Clue }
 import ./scene/ink
-import ./viewing { Viewing, coverage, is_brown, window_size }
+import ./testing/viewing { Viewing, coverage, is_brown, window_size }
 import ./whistles
 
 with test_tabs

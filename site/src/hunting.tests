@@ -3,7 +3,7 @@ import shading { Rgb, Vec2, direction, vec2 }
 import test_tabs { BrowserTab, css, role, wait }
 import ./scene/prizes
 import ./scene/quail
-import ./viewing { Viewing, is_brown, is_fog }
+import ./testing/viewing { Viewing, is_brown, is_fog }
 
 with test_tabs
 

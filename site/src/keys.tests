@@ -1,5 +1,5 @@
 import random
-import ./world { World }
+import ./testing/playing { world_in_hunt }
 
 // Each action, with what its key types on an English keyboard, without Shift and with it.
 const presses: List<(Action, Text, Text)> = [
@@ -54,9 +54,8 @@ const ways: List<(Text, Vec2)> = [
 // The page forgets which keys are down when it can't hear them, and learns again as they repeat.
 test "the keys that are down steer together, but a stopped fox waits for a fresh press" {
   set_time_limit(2m)
-  var world = World(), keyboard = Keyboard(), dice = random.new(each(0..6))
+  var world = world_in_hunt(), keyboard = Keyboard(), dice = random.new(each(0..6))
   var down = Set<Text>(), known = Set<Text>(), shift = false, is_stopped = true, is_low = false
-  world.obey(:start_hunt)
   for _ in 0..500 {
     code = ways[dice.below(ways.size)].0
     is_hunt_on = world.field.is_hunt_on()

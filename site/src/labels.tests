@@ -1,20 +1,21 @@
 import random
+import ./testing/playing { point_of, run }
 
 test "each mark in the picture has the name that the card gives that relative" {
-  var scene = World(), named = 0
-  for _ in 0..20 * 60 { scene.step() }
+  var world = World(), named = 0
+  run(edit world, 20s)
   window = vec2(1600, 1000)
-  expect place(scene, window).is_empty()
+  expect place(world, window).is_empty()
   for _ in 0..30 {
-    scene.obey(:follow_quail)
-    for _ in 0..30 { scene.step() }
-    figure = scene.followed_figure() else panic("No bird is followed.")
-    var clues = copy scene.field.flock.families[figure.family].birds[figure.rank].clues
+    world.obey(:follow_quail)
+    run(edit world, 500ms)
+    figure = world.followed_figure() else panic("No bird is followed.")
+    var clues = copy world.field.flock.families[figure.family].birds[figure.rank].clues
     _ = clues.remove(figure.rank)
-    page = scene.status().diary else panic("It has a diary.")
-    (labels, view) = (place(scene, window), scene.camera.view())
+    page = world.status().diary else panic("It has a diary.")
+    labels = place(world, window)
     for row, entry in page.relatives {
-      mark = (clues[row].at.meters() - view.top_left) / view.size * window
+      mark = point_of(world, clues[row].at.meters()) * window
       is_marked = entry.news.contains(" ago") and 0 <= mark.x <= 1600 and 0 <= mark.y <= 1000
       expect labels.count(label => label.name == entry.name) == if is_marked { 1 } else { 0 }
       label = labels.first_where(label => label.name == entry.name) else continue

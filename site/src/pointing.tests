@@ -4,13 +4,12 @@ import shading { Vec2, vec2 }
 import test_tabs { BoundingBox, css, role }
 import ./field/poses { Figure }
 import ./scene/light
-import ./viewing { Viewing, window_size }
+import ./testing/playing { searching }
+import ./testing/viewing { Viewing, window_size }
 
 with test_tabs
 
 fn words(view: Viewing) -> List<Text> { view.tab.texts(css(".arrow")) }
-
-fn searching(view: Viewing) -> Size { 240 - view.twin.status().together }
 
 fn way_to(figure: Figure, view: Viewing) -> Vec2 { figure.after.at - view.twin.field.fox.at() }
 
@@ -63,8 +62,8 @@ test "late in a search an arrow shows the way, at any zoom, and a tap goes throu
   set_time_limit(10m)
   var view = Viewing()
   view.skip(80s)
-  expect searching(view) > 20 and words(view).is_empty()
-  while searching(view) > 20 { view.skip(1s) }
+  expect searching(view.twin) > 20 and words(view).is_empty()
+  while searching(view.twin) > 20 { view.skip(1s) }
   run_clear(edit view)
   for _ in 0..4 {
     view.skip(250ms)
@@ -99,7 +98,7 @@ test "late in a search an arrow shows the way, at any zoom, and a tap goes throu
 
   view.press("f", :flush)
   view.skip(3s)
-  expect searching(view) > 20 and words(view).is_empty()
+  expect searching(view.twin) > 20 and words(view).is_empty()
 }
 
 test "on a phone, the arrow and its words keep to the room that they're given" {
@@ -137,7 +136,7 @@ test "in a hunt, the page has no arrow for a bird under the fog, and has one whe
   view.skip(250ms)
   view.press("h", :start_hunt)
   view.skip(80s)
-  while searching(view) > 20 { view.skip(1s) }
+  while searching(view.twin) > 20 { view.skip(1s) }
   run_clear(edit view)
   while view.twin.field.is_hunt_on() and (shown == 0 or withheld == 0) {
     bird = nearest_lost(view)

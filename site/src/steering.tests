@@ -2,7 +2,7 @@
 // that ought to move it.
 import shading { Vec2, vec2 }
 import test_tabs { css }
-import ./viewing { Viewing }
+import ./testing/viewing { Viewing }
 
 with test_tabs
 

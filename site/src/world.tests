@@ -1,19 +1,16 @@
 import random
 import ./rules/spot { Spot }
-
-fn run(edit world: World, seconds: F32) {
-  for _ in 0..(seconds * 60).to_int_clamped() { world.step() }
-}
+import ./testing/playing { point_of, run, world_in_hunt }
 
 test "the fox keeps going toward a held point, and stops soon after it's let go" {
   var world = World()
   start = world.field.fox.at()
   world.obey(:hold(vec2(0.5, 0.1)))
-  run(edit world, 4)
+  run(edit world, 4s)
   expect world.field.fox.at().y < start.y - 20 and (world.field.fox.at().x - start.x).abs() < 3
 
   world.obey(:let_go)
-  run(edit world, 7)
+  run(edit world, 7s)
   expect world.field.fox.speed < 0.2
 }
 
@@ -21,14 +18,14 @@ test "a tap sends the fox to pounce on the place that was tapped" {
   var world = World()
   place = world.camera.place_under(vec2(0.2, 0.7))
   world.obey(:tap(vec2(0.2, 0.7)))
-  run(edit world, 6)
+  run(edit world, 6s)
   expect (world.field.fox.at() - place).length() < 0.5
 }
 
 // Whether the fox gets to a place in 40 seconds, and does so before it goes back to hunting.
 fn is_obeyed(edit world: World, place: Vec2) -> Bool {
   for _ in 0..400 {
-    run(edit world, 0.1)
+    run(edit world, 100ms)
     if world.field.is_fox_wild() { return false }
     if (world.field.fox.at() - place).length() < 1.5 { return true }
   }
@@ -39,7 +36,7 @@ fn is_obeyed(edit world: World, place: Vec2) -> Bool {
 test "a tap on a far corner of the meadow isn't forgotten on the way there" {
   var world = World()
   world.obey(:zoom(0.01))
-  run(edit world, 2)
+  run(edit world, 2s)
   place = world.camera.place_under(vec2(0.95, 0.1))
   world.obey(:tap(vec2(0.95, 0.1)))
   expect is_obeyed(edit world, place)
@@ -49,7 +46,7 @@ test "wherever the fox is sent, it gets there, and only later goes back to hunti
   set_time_limit(2m)
   var world = World(), dice = random.new(each(0..4))
   world.obey(:zoom(0.01))
-  run(edit world, 2)
+  run(edit world, 2s)
   for _ in 0..4 {
     point = vec2(F32(dice.float()), F32(dice.float())) * 0.98 + 0.01
     place = world.camera.place_under(point)
@@ -60,22 +57,22 @@ test "wherever the fox is sent, it gets there, and only later goes back to hunti
     expect is_obeyed(edit world, place)
   }
 
-  run(edit world, 14)
+  run(edit world, 14s)
   expect world.field.is_fox_wild()
 }
 
 test "the keys steer at a run or a creep, and the fox can pounce meanwhile" {
   var world = World()
   world.obey(:steer(vec2(-1, 0), false))
-  run(edit world, 2)
+  run(edit world, 2s)
   expect world.field.fox.facing.x < -0.99 and world.field.fox.as_prowler().noise > 0
 
   world.obey(:steer(vec2(-1, 0), true))
-  run(edit world, 2)
+  run(edit world, 2s)
   expect world.field.fox.speed > 2 and world.field.fox.as_prowler().noise == 0
 
   world.obey(:pounce)
-  run(edit world, 0.3)
+  run(edit world, 300ms)
   expect world.field.fox.lift() > 0.9
 }
 
@@ -83,7 +80,7 @@ test "Shift makes a fox that's led by the pointer creep" {
   var world = World()
   world.obey(:steer(vec2(0, 0), true))
   world.obey(:hold(vec2(0.9, 0.5)))
-  run(edit world, 2)
+  run(edit world, 2s)
   expect world.field.fox.speed > 2 and world.field.fox.as_prowler().noise == 0
 }
 
@@ -96,7 +93,7 @@ test "however the fox is sent, the birds hear it come unless Shift is down" {
   world.obey(:steer(vec2(0, 0), is_creeping))
   world.obey(order)
   for _ in 0..20 {
-    run(edit world, 0.1)
+    run(edit world, 100ms)
     loudest = max(loudest, world.field.fox.as_prowler().noise)
   }
 
@@ -107,10 +104,10 @@ test "however the fox is sent, the birds hear it come unless Shift is down" {
 test "the fox stops as soon as the keys are let go" {
   var world = World()
   world.obey(:steer(vec2(0, 1), false))
-  run(edit world, 2)
+  run(edit world, 2s)
   released = world.field.fox.at()
   world.obey(:steer(vec2(0, 0), false))
-  run(edit world, 3)
+  run(edit world, 3s)
   expect (world.field.fox.at() - released).length() < 1.5
 }
 
@@ -129,15 +126,15 @@ test "dragging rolls the fog the same way, and only holding doesn't" {
 
   // A hand that's only held adds nothing to the fox's own wake.
   expect held.field.gusts == handless.field.gusts
-  run(edit dragged, 1)
-  run(edit held, 1)
+  run(edit dragged, 1s)
+  run(edit held, 1s)
   expect dragged.field.fog.sight_from(behind) > held.field.fog.sight_from(behind) + 50
   expect dragged.field.fog.sight_from(ahead) < held.field.fog.sight_from(ahead) - 50
 }
 
 test "each request to follow a quail picks a lost bird nearby, from another family" {
   var world = World()
-  run(edit world, 50)
+  run(edit world, 50s)
   var seen = Set<Size>()
   for _ in 0..5 {
     world.obey(:follow_quail)
@@ -155,10 +152,10 @@ test "each request to follow a quail picks a lost bird nearby, from another fami
 
 test "the card and the picture show just the relatives that the followed bird can see" {
   var world = World(), visited = Set<Size>(), sightings = 0, hidden = 0
-  run(edit world, 30)
+  run(edit world, 30s)
   for _ in 0..30 {
     world.obey(:follow_quail)
-    run(edit world, 0.5)
+    run(edit world, 500ms)
     figure = world.followed_figure() else panic("No bird is followed.")
     birds = world.field.flock.families[figure.family].birds
     (watcher, now) = (birds[figure.rank], world.field.tick())
@@ -216,7 +213,7 @@ test "whatever the viewer does, the fox stays in one piece and no bird is lost" 
   population = world.field.figures.size
   for _ in 0..300 {
     world.obey(input_of(u8(dice.below(15)), i8(dice.below(255) - 127), i8(dice.below(255) - 127)))
-    run(edit world, F32(dice.below(4)) * 0.1)
+    run(edit world, 100ms * dice.below(4))
     hunter = world.field.fox
     expect (hunter.spine[6] - hunter.at()).length() < 3.2
       and (hunter.facing.length() - 1).abs() < 0.01
@@ -227,25 +224,15 @@ test "whatever the viewer does, the fox stays in one piece and no bird is lost" 
   expect world.field.flock.families.sum(covey => covey.birds.size) == population
 }
 
-// The world just as a hunt begins, with the fox standing still.
-fn hunting() -> World {
-  var world = World()
-  world.obey(:steer(vec2(1, 0), false))
-  world.obey(:steer(vec2(0, 0), false))
-  run(edit world, 10)
-  world.obey(:start_hunt)
-  world
-}
-
 test "a hunt leaves the followed quail, and for two minutes the fox stays where it stopped" {
   set_time_limit(2m)
   var world = World()
-  run(edit world, 40)
+  run(edit world, 40s)
   world.obey(:follow_quail)
   expect world.status().diary is not none and world.status().together > 10
   world.obey(:start_hunt)
   expect world.status().diary is none
-  run(edit world, 1)
+  run(edit world, 1s)
   stopped = world.field.fox.at()
 
   var untouched = copy world
@@ -253,8 +240,8 @@ test "a hunt leaves the followed quail, and for two minutes the fox stays where 
     expect world.field.is_hunt_on() and not world.status().is_fox_wild
     if second == 10 { expect world.status().together == 0 }
     for input in [Input.flush, :follow_quail, :start_hunt] { world.obey(input) }
-    run(edit world, 1)
-    run(edit untouched, 1)
+    run(edit world, 1s)
+    run(edit untouched, 1s)
   }
 
   expect not world.field.is_hunt_on() and world == untouched
@@ -265,7 +252,7 @@ test "a hunt stops a fox that's being led, until something is pressed afresh" {
   order: Input = each(:hold(vec2(0.9, 0.5)), :tap(vec2(1, 1)), :steer(vec2(1, 1), false))
   var world = World()
   world.obey(order)
-  run(edit world, 1)
+  run(edit world, 1s)
   world.obey(:start_hunt)
 
   // A key repeats, and then one of the two is let go.
@@ -274,52 +261,47 @@ test "a hunt stops a fox that's being led, until something is pressed afresh" {
     world.obey(:steer(vec2(0, 1), false))
   }
 
-  run(edit world, 2)
+  run(edit world, 2s)
   expect world.field.fox.speed < 0.01
   if order is :steer(_, _) { world.obey(:take_reins) }
   world.obey(order)
-  run(edit world, 1)
+  run(edit world, 1s)
   expect world.field.fox.speed > 5
 }
 
 test "however a hunt ends, the meadow carries on, and the fox goes wild twelve seconds later" {
   set_time_limit(2m)
   gives_up = each(true, false)
-  var world = hunting()
-  run(edit world, 118)
+  var world = world_in_hunt()
+  run(edit world, 118s)
   world.obey(:take_reins)
   world.obey(:steer(vec2(1, 0), true))
-  run(edit world, 2 - step_seconds / 2)
+  run(edit world, 1.99s)
   expect world.field.is_hunt_on()
 
   birds = copy world.field.flock
   if gives_up { world.obey(:give_up) } else { world.step() }
   expect not world.field.is_hunt_on() and (world.field.hunt is none) == gives_up
   if gives_up { expect world.field.flock == birds }
-  run(edit world, 11.9)
+  run(edit world, 11.9s)
   expect not world.status().is_fox_wild and world.status().together > 200
-  run(edit world, 0.2)
+  run(edit world, 200ms)
   expect world.status().is_fox_wild
 }
 
 test "with no hunt on, there's no giving up or lying low" {
   var world = World()
-  run(edit world, 20)
+  run(edit world, 20s)
   before = copy world
   world.obey(each(Input.give_up, Input.lie_low_or_get_up))
   expect world == before
 }
 
 fn lying_low() -> World {
-  var world = hunting()
+  var world = world_in_hunt()
   world.obey(:lie_low_or_get_up)
-  run(edit world, 15)
+  run(edit world, 15s)
   world
-}
-
-// Where a place in the meadow is in the window.
-fn point_of(world: World, place: Vec2) -> Vec2 {
-  (place - world.camera.view().top_left) / world.camera.view().size
 }
 
 test "a fox that lies low blinds a bird without a move or a sound, and then creeps up to pounce" {
@@ -337,8 +319,8 @@ test "a fox that lies low blinds a bird without a move or a sound, and then cree
     world.obey(:let_go)
   }
 
-  run(edit world, 1)
-  run(edit idle, 1)
+  run(edit world, 1s)
+  run(edit idle, 1s)
   there = Spot.from_meters(target)
   expect world.field.fog.sight_from(there) < idle.field.fog.sight_from(there) - 100
   expect world.field.fox.at() == lair and world.field.fox.crouch > 0.99
@@ -356,7 +338,7 @@ test "a fox that lies low blinds a bird without a move or a sound, and then cree
   }
 
   expect world.field.fox.is_leaping() and not world.field.fox.is_low
-  run(edit world, 0.7)
+  run(edit world, 700ms)
   expect (world.field.fox.at() - prey).length() < 0.5
 }
 
@@ -365,32 +347,32 @@ test "the fox gets up at a second order, a steering key, a pounce or the end of 
   order: Input? = each(:lie_low_or_get_up, :take_reins, :pounce, :give_up, none)
   var world = lying_low()
   expect world.field.fox.is_low
-  if order is some(input) { world.obey(input) } else { run(edit world, 104.9) }
-  run(edit world, 0.5)
+  if order is some(input) { world.obey(input) } else { run(edit world, 104.9s) }
+  run(edit world, 500ms)
   expect not world.field.fox.is_low and world.field.fox.crouch < 0.1
 }
 
 test "a running fox stops to lie low, and neither Shift nor a key that was already down gets it up" {
-  var world = hunting()
+  var world = world_in_hunt()
   world.obey(:take_reins)
   world.obey(:steer(vec2(1, 1), false))
-  run(edit world, 1)
+  run(edit world, 1s)
   world.obey(:lie_low_or_get_up)
   for heading in [vec2(1, 1), vec2(1, 0), vec2(0, 0)] {
     world.obey(:steer(heading, false))
     world.obey(:steer(heading, true))
-    run(edit world, 0.5)
+    run(edit world, 500ms)
   }
 
   expect world.field.fox.is_low and world.field.fox.speed < 0.01
 }
 
 test "a fox that's told to lie low in mid-leap does so where it lands" {
-  var world = hunting()
+  var world = world_in_hunt()
   world.obey(:pounce)
-  run(edit world, 0.3)
+  run(edit world, 300ms)
   world.obey(:lie_low_or_get_up)
-  run(edit world, 2)
+  run(edit world, 2s)
   expect world.field.fox.is_low and world.field.fox.crouch > 0.99
 }
 
@@ -401,12 +383,12 @@ fn is_at_rest(world: World) -> Bool {
 test "a drag that's let go beyond the meadow's edge leaves the fox at rest beside it" {
   set_time_limit(2m)
   point = each(vec2(0.5, 7.0 / 6), vec2(7.0 / 6, 0.5), vec2(-1.0 / 6, -1.0 / 6))
-  var world = hunting()
+  var world = world_in_hunt()
   world.obey(:hold(point))
-  run(edit world, 25)
+  run(edit world, 25s)
   world.obey(:let_go)
-  for seconds in [F32(5), F32(60)] {
-    run(edit world, seconds)
+  for time in [5s, 60s] {
+    run(edit world, time)
     at = world.field.fox.at()
     expect is_at_rest(world)
     if point.y > 1 { expect at.y > 158 }
@@ -416,12 +398,12 @@ test "a drag that's let go beyond the meadow's edge leaves the fox at rest besid
 }
 
 test "in the middle of the meadow, a drag that's let go outside the window sends the fox there" {
-  var world = hunting()
+  var world = world_in_hunt()
   place = world.camera.place_under(vec2(0.3, 7.0 / 6))
   world.obey(:hold(vec2(0.3, 7.0 / 6)))
   world.step()
   world.obey(:let_go)
-  run(edit world, 12)
+  run(edit world, 12s)
   expect is_at_rest(world) and (world.field.fox.at() - place).length() < 1
 }
 
@@ -429,20 +411,21 @@ test "in the middle of the meadow, a drag that's let go outside the window sends
 test "wherever the pointer is let go, at any zoom, the fox comes to rest as near as it can" {
   set_time_limit(5m)
   (across, down) = (each(0..3), each(0..3))
-  var world = hunting(), dice = random.new(across * 3 + down)
+  var world = world_in_hunt(), dice = random.new(across * 3 + down)
   for is_tap in [false, true] {
     world.resize(shading.exp(F32(dice.float()) * 2 - 1))
     world.obey(:zoom(shading.exp(F32(dice.float()) * 3 - 1.8)))
     beyond = F32(dice.float()) * if is_tap { 0.2 } else { 2 }
     point = vec2(F32(across - 1), F32(down - 1)) * (0.5 + beyond) + 0.5
     world.obey(:hold(point))
-    run(edit world, if is_tap { 0.2 } else { F32(dice.below(25)) })
+    run(edit world, if is_tap { 200ms } else { 1s * dice.below(25) })
     place = Spot.from_meters(world.camera.place_under(point)).meters()
     world.step()
     world.obey(:let_go)
     if is_tap { world.obey(:tap(point)) }
 
-    run(edit world, (place - world.field.fox.at()).length() / sprint + 12)
+    seconds_away = (place - world.field.fox.at()).length() / sprint
+    run(edit world, 1ms * (seconds_away * 1000).to_int_clamped() + 12s)
     expect world.field.is_hunt_on() and is_at_rest(world)
     expect (world.field.fox.at() - place).length() < 2.3
   }

@@ -1,5 +1,5 @@
 import test_tabs
-import ../viewing { Viewing }
+import ../testing/viewing { Viewing }
 
 fn hues_differ(a: Rgb, b: Rgb) -> F32 {
   difference = a / (a.r + a.g + a.b) - b / (b.r + b.g + b.b)

@@ -1,5 +1,6 @@
 import shading { Camera2d }
 import ../rules/spot { meadow_meters }
+import ../testing/playing { world_in_hunt }
 
 fn whole_meadow(world: World) -> Light {
   Light(world.field.time(), Camera2d { top_left: Vec2.zero(), size: meadow_meters }, 0.05)
@@ -14,8 +15,7 @@ fn leaves_a_sign(quail: Quail, hidden: F32, lighting: Light) -> Bool {
 
 test "in a hunt, and only then, a bird on the ground adds nothing to uncleared fog" {
   set_time_limit(2m)
-  var world = World(), just_landed = 0, alarmed = 0
-  world.obey(:start_hunt)
+  var world = world_in_hunt(), just_landed = 0, alarmed = 0
   for _ in 0..16 {
     for _ in 0..25 { world.step() }
     lighting = whole_meadow(world)

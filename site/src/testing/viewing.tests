@@ -2,12 +2,12 @@
 // where each thing ought to be drawn.
 import shading { Rgb, Vec2, vec2 }
 import test_tabs { BrowserTab, css, open_blank_tab, wait }
-import ./field/field
-import ./field/trails
-import ./scene/feathers
-import ./scene/ink
-import ./scene/light
-import ./world { Input, World }
+import ../field/trails
+import ../scene/feathers
+import ../scene/ink
+import ../scene/light
+import ../world { Input, World }
+import ./playing { point_of, run }
 
 pub const window_size: Vec2 = vec2(800, 500)
 
@@ -26,20 +26,20 @@ pub fn Viewing.new(has_touch: Bool = false) -> Viewing {
 
 // Lets time pass, and only draws the end of it, since the tests' GPU is slow.
 pub fn Viewing.pass(edit self, time: Duration) {
-  @step_twin(time)
+  run(edit @twin, time)
   @run_page(time)
 }
 
 // Lets time pass with nothing drawn.
 pub fn Viewing.skip(edit self, time: Duration) {
-  @step_twin(time)
+  run(edit @twin, time)
   wait(time)
 }
 
 // Lets time pass until there's something to look at, and returns it.
 pub fn Viewing.pass_until<T: Copy + Owned>(edit self, find: fn(Viewing) -> T?) -> T {
   for halves in 1..240 {
-    @step_twin(500ms)
+    run(edit @twin, 500ms)
     if find(self) is some(found) {
       @run_page(500ms * halves)
       return found
@@ -47,10 +47,6 @@ pub fn Viewing.pass_until<T: Copy + Owned>(edit self, find: fn(Viewing) -> T?) -
   }
 
   panic("It didn't happen in two minutes.")
-}
-
-fn Viewing.step_twin(edit self, time: Duration) {
-  for _ in 0..time.ms() * field.steps_per_second / 1000 { @twin.step() }
 }
 
 fn Viewing.run_page(self, time: Duration) {
@@ -117,10 +113,7 @@ pub fn Viewing.is_uncovered(self, place: Vec2) -> Bool {
 pub fn is_fur(color: Rgb) -> Bool { color.r > 180 and color.g < 150 and color.b < 90 }
 
 // Where a place in the meadow is in the window, in pixels.
-pub fn Viewing.pixel_of(self, place: Vec2) -> Vec2 {
-  view = @twin.camera.view()
-  (place - view.top_left) / view.size * window_size
-}
+pub fn Viewing.pixel_of(self, place: Vec2) -> Vec2 { point_of(@twin, place) * window_size }
 
 // Whether a place is in the window, with this many meters to spare.
 pub fn Viewing.shows(self, place: Vec2, spare: F32 = 2) -> Bool {
