@@ -2,17 +2,15 @@
 import random
 import shading
 import test_tabs { BrowserTab, becomes_true, css, wait }
-import ./testing/viewing { Viewing, is_fur }
+import ./testing/reading { clock, tally }
+import ./testing/viewing { Viewing, is_fur, page_in_hunt }
 
 with test_tabs
-
-fn clock(view: Viewing) -> List<Text> { view.tab.texts(css("[role=timer]")) }
 
 test "a hunt carries on when the GPU has been lost and found in a hidden tab" {
   set_time_limit(5m)
   (losses, away) = each((1, 3s), (1, 10m), (2, 3s))
-  var view = Viewing()
-  view.press("h", :start_hunt)
+  var view = page_in_hunt()
   view.skip(4500ms)
   expect clock(view) == ["1:56"]
 
@@ -47,7 +45,7 @@ test "so does the search, and the card is still the same bird's" {
   page = status.diary else panic("It has a diary.")
   expect name == [page.name] and view.shows_fox()
   expect view.tab.texts(css(".diary hgroup")) == ["{page.name} {page.doing} · {page.count}"]
-  expect view.tab.texts(css(".tally p")) == ["{status.together} of 240 families together"]
+  expect tally(view) == ["{status.together} of 240 families together"]
 }
 
 // The hunt's clock, which isn't shown while the browser has no GPU to give.
@@ -79,9 +77,8 @@ fn go_away(tab: BrowserTab, edit dice: random.Rng) -> Duration {
 
 test "however the tab and its GPU come and go, the hunt carries on from where it was" {
   set_time_limit(5m)
-  var view = Viewing(), dice = random.new(each(0..2))
+  var view = page_in_hunt(), dice = random.new(each(0..2))
   view.tab.resize(320, 320)
-  view.tab.press("h")
   wait(1s)
   for _ in 0..12 {
     before = seconds_left(view) else panic("A hunt is on.")

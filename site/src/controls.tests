@@ -1,12 +1,9 @@
 // These give the page real events and its twin the Inputs that they stand for, and compare the two.
 import shading { vec2 }
 import test_tabs { css }
-import ./testing/viewing { Viewing, is_fog, is_fur }
+import ./testing/viewing { Viewing, is_fog, is_fur, until_landing }
 
 with test_tabs
-
-// By now the birds have landed, and none hides the fox.
-const until_landing = 8s
 
 // Left alone, the fox would go wherever the birds called. Letting go of a key makes it stand.
 fn with_fox_waiting() -> Viewing {

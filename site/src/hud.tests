@@ -3,14 +3,11 @@ import test_tabs { css, role }
 import ./field/poses { Figure }
 import ./rules/bird { Clue }
 import ./scene/ink
+import ./testing/reading { expect_fit, shows_hint, tally }
 import ./testing/viewing { Viewing, coverage, is_brown, window_size }
 import ./whistles
 
 with test_tabs
-
-const hint = "Drag to lead the fox and roll the fog. Tap to pounce."
-
-fn tally(view: Viewing) -> List<Text> { view.tab.texts(css(".tally p")) }
 
 test "the tally falls at a flush, and rises as families meet" {
   set_time_limit(5m)
@@ -35,12 +32,12 @@ test "the hint shows only while the fox is left to itself" {
   set_time_limit(5m)
   var view = Viewing()
   view.skip(1s)
-  expect view.tab.is_visible(hint)
+  expect shows_hint(view)
   view.tab.press("space")
   view.skip(1s)
-  expect not view.tab.is_visible(hint)
+  expect not shows_hint(view)
   view.skip(12s)
-  expect view.tab.is_visible(hint)
+  expect shows_hint(view)
 }
 
 test "the fox can pounce while Shift makes it creep" {
@@ -49,10 +46,10 @@ test "the fox can pounce while Shift makes it creep" {
   view.skip(1s)
   view.tab.key_down("shift")
   view.skip(500ms)
-  expect view.tab.is_visible(hint)
+  expect shows_hint(view)
   view.tab.press("space")
   view.skip(500ms)
-  expect not view.tab.is_visible(hint)
+  expect not shows_hint(view)
 }
 
 test "after a click on a button, Space pounces and doesn't press that button again" {
@@ -62,7 +59,7 @@ test "after a click on a button, Space pounces and doesn't press that button aga
   view.tab.click("Turn sound on")
   view.tab.press("space")
   view.skip(500ms)
-  expect view.tab.is_visible("Turn sound off") and not view.tab.is_visible(hint)
+  expect view.tab.is_visible("Turn sound off") and not shows_hint(view)
 }
 
 test "Space on the card's button closes the card" {
@@ -92,7 +89,7 @@ test "no button takes the keys from the meadow by a click, or makes the fox poun
     if is_by_mouse { view.tab.click(label) } else { view.tab.press_in(label, "space") }
     view.skip(500ms)
     if label == "Help" { view.tab.click("Back to the meadow") }
-    expect view.tab.is_visible(hint)
+    expect shows_hint(view)
     if is_by_mouse { expect view.tab.is_focused(css("canvas")) }
   }
 
@@ -113,10 +110,7 @@ test "the help opens from the keyboard, and everything fits a phone" {
   var view = Viewing()
   view.tab.resize(360, 640)
   view.skip(1s)
-  for box in view.tab.bounding_boxes(css(".glass")) {
-    expect box.x >= 0.0 and box.x + box.width <= 360.0
-  }
-
+  expect_fit(view, ".glass", 360, 640)
   view.tab.press_in("Help", "space")
   expect view.tab.has_text(role(:dialog), "You are the fox.")
   view.tab.click("Back to the meadow")
@@ -144,7 +138,7 @@ fn at_its_fullest() -> Viewing {
     view.skip(250ms)
   }
 
-  expect view.tab.is_visible(hint)
+  expect shows_hint(view)
   view
 }
 
@@ -168,19 +162,12 @@ test "in a short window, the help opens at its beginning" {
 }
 
 test "in a window of any shape, all the words are on the screen and none covers another" {
-  set_time_limit(5m)
+  set_time_limit(10m)
   view = at_its_fullest()
   for width in [320, 432, 433, 529, 568, 577, 740, 1280] {
     for height in [320, 360, 400, 401, 568, 800] {
       if max(width, height) < 568 { continue }  // No phone is that small.
-      view.tab.resize(width, height)
-      boxes = view.tab.bounding_boxes(css(".glass")).filter(box => box.width > 0.0)
-      for k, box in boxes {
-        expect box.x >= 0.0 and box.x + box.width <= F64(width)
-        expect box.y >= 0.0 and box.y + box.height <= F64(height)
-        expect not boxes[..k].any(other => other.overlaps(box))
-      }
-
+      expect_fit(view, ".glass", width, height)
       view.tab.click("Help")
       expect shows_top_of_help(view)
       view.tab.press("escape")

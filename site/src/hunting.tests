@@ -1,26 +1,14 @@
 // A hunt, as it's played on the page.
 import shading { Rgb, Vec2, direction, vec2 }
-import test_tabs { BrowserTab, css, role, wait }
+import test_tabs { css, role, wait }
 import ./scene/prizes
 import ./scene/quail
-import ./testing/viewing { Viewing, is_brown, is_fog }
+import ./testing/reading {
+  expect_fit_on_phones, is_low, panel, report, saved_best, score_card, shows_hint,
+}
+import ./testing/viewing { Viewing, is_brown, is_fog, page_in_hunt, until_forgotten }
 
 with test_tabs
-
-fn score_card(view: Viewing) -> List<Text> { view.tab.texts(css(".score p")) }
-
-fn report(view: Viewing) -> List<Text> { view.tab.texts(css(".report")) }
-
-fn is_low(view: Viewing) -> Bool { view.tab.attribute("Lie low", "aria-pressed") == "true" }
-
-// By the time that this returns, the birds near the fox have landed and forgotten it.
-fn hunting(has_touch: Bool = false) -> Viewing {
-  var view = Viewing(has_touch: has_touch)
-  view.skip(10s)
-  view.press("h", :start_hunt)
-  view.skip(16s)
-  view
-}
 
 test "H closes a quail's card and starts the clock, and Escape gives up" {
   set_time_limit(5m)
@@ -73,7 +61,8 @@ test "a hunt's buttons work by mouse, touch or Space, and leave the keys with th
 
 test "C makes the fox crouch, even with a key held, and a fresh steering key gets it up" {
   set_time_limit(5m)
-  var view = hunting()
+  var view = page_in_hunt(after: 10s)
+  view.skip(until_forgotten)
   view.pass_to_fox(500ms)
   back = view.twin.field.fox.spine[1]
   standing = view.color_at(back)
@@ -115,7 +104,8 @@ fn win_feather(edit view: Viewing) {
 
 test "a line says for three seconds what came of a pounce, and the card counts the feathers" {
   set_time_limit(5m)
-  var view = hunting()
+  var view = page_in_hunt(after: 10s)
+  view.skip(until_forgotten)
   win_feather(edit view)
   pounce = view.twin.field.hunt?.pounces.last() else panic("It hasn't landed.")
   expect pounce.won.size == 1 and score_card(view)[1] == "1 feather"
@@ -135,7 +125,8 @@ fn is_gold(color: Rgb) -> Bool { color.r > 225 and color.g > 170 and color.r > c
 
 test "a won feather rises golden over its bird's place, and then is gone" {
   set_time_limit(5m)
-  var view = hunting()
+  var view = page_in_hunt(after: 10s)
+  view.skip(until_forgotten)
   win_feather(edit view)
   view.pass(750ms)
   meadow = copy view.twin.field
@@ -150,19 +141,6 @@ test "a won feather rises golden over its bird's place, and then is gone" {
   expect not vanes.any(at => is_gold(view.color_at(at)))
 }
 
-fn expect_fit(tab: BrowserTab, target: Str) {
-  for (width, height) in [(320, 568), (390, 844), (568, 320), (577, 360), (844, 390)] {
-    tab.resize(width, height)
-    boxes = tab.bounding_boxes(css(target)).filter(box => box.width > 0.0)
-    expect not boxes.is_empty()
-    for k, box in boxes {
-      expect box.x >= 0.0 and box.x + box.width <= F64(width)
-      expect box.y >= 0.0 and box.y + box.height <= F64(height)
-      expect not boxes[..k].any(other => other.overlaps(box))
-    }
-  }
-}
-
 test "the way into a hunt, and the hunt itself, fit a phone either way up" {
   set_time_limit(5m)
   var view = Viewing(has_touch: true)
@@ -171,19 +149,15 @@ test "the way into a hunt, and the hunt itself, fit a phone either way up" {
     view.skip(250ms)
   }
 
-  expect_fit(view.tab, ".glass")
-  expect_fit(view.tab, "button")
+  expect_fit_on_phones(view, ".glass")
+  expect_fit_on_phones(view, "button")
   view.tab.tap("Start a hunt")
   view.tab.press("space")
   view.skip(1s)
   expect report(view).size == 1
-  expect_fit(view.tab, ".glass")
-  expect_fit(view.tab, "button")
+  expect_fit_on_phones(view, ".glass")
+  expect_fit_on_phones(view, "button")
 }
-
-fn ending(view: Viewing) -> List<Text> { view.tab.texts(css(".ending p")) }
-
-fn saved_best(view: Viewing) -> Text? { view.tab.stored(:local, "best") }
 
 // The page in a small window, where a whole hunt passes sooner.
 fn with_best(saved: Str?) -> Viewing {
@@ -200,22 +174,22 @@ test "after two minutes a panel gives the result, whatever the viewer is doing j
   var view = with_best(`{"feathers":3}`)
   view.tab.press("h")
   wait(119500ms)
-  expect score_card(view) == ["0:01", "0 feathers"] and ending(view).is_empty()
+  expect score_card(view) == ["0:01", "0 feathers"] and panel(view).is_empty()
   view.tab.key_down("left")
   view.tab.finger_down(css("canvas"), 30.0, 100.0)
   wait(1s)
   view.tab.finger_up()
   view.tab.key_up("left")
   view.tab.press("space")
-  expect ending(view) == ["0 feathers", "That doesn't beat your best.", "Best so far: 3 feathers"]
-  expect_fit(view.tab, ".ending")
-  expect_fit(view.tab, ".ending button")
+  expect panel(view) == ["0 feathers", "That doesn't beat your best.", "Best so far: 3 feathers"]
+  expect_fit_on_phones(view, ".ending")
+  expect_fit_on_phones(view, ".ending button")
 
   view.tab.tap("Back to watching")
   wait(10s)
-  expect ending(view).is_empty() and view.tab.count(css(".hint")) == 0
+  expect panel(view).is_empty() and not shows_hint(view)
   wait(2500ms)
-  expect view.tab.count(css(".hint")) == 1 and view.tab.is_focused(css("canvas"))
+  expect shows_hint(view) and view.tab.is_focused(css("canvas"))
 
   // The finger that was down has been forgotten, so the next is a tap and not a pinch.
   view.tab.tap("Start a hunt")
@@ -227,15 +201,16 @@ test "after two minutes a panel gives the result, whatever the viewer is doing j
 
 test "a new best is remembered, and a hunt that's given up counts for nothing" {
   set_time_limit(10m)
-  var view = hunting()
+  var view = page_in_hunt(after: 10s)
+  view.skip(until_forgotten)
   view.tab.store(:local, "best", `{"feathers":0}`)
   win_feather(edit view)
   view.press("escape", :give_up)
   view.skip(1s)
-  expect ending(view).is_empty() and saved_best(view) == `{"feathers":0}`
+  expect panel(view).is_empty() and saved_best(view) == `{"feathers":0}`
 
   view.press("h", :start_hunt)
-  view.skip(16s)
+  view.skip(until_forgotten)
   expect score_card(view) == ["1:44", "0 feathers"]
   win_feather(edit view)
   expect view.twin.status().score?.feathers == 1
@@ -244,7 +219,7 @@ test "a new best is remembered, and a hunt that's given up counts for nothing" {
   view.tab.resize(320, 320)
   view.tab.press("?")
   wait(104s)
-  expect ending(view) == ["1 feather", "A new best! It beats 0.", "Best so far: 1 feather"]
+  expect panel(view) == ["1 feather", "A new best! It beats 0.", "Best so far: 1 feather"]
   view.tab.press("h")
   wait(1s)
   expect view.tab.count(css("dialog")) == 0 and score_card(view)[1] == "0 feathers"
@@ -253,7 +228,7 @@ test "a new best is remembered, and a hunt that's given up counts for nothing" {
   wait(1s)
   view.tab.press("h")
   wait(121s)
-  expect ending(view) == ["0 feathers", "That doesn't beat your best.", "Best so far: 1 feather"]
+  expect panel(view) == ["0 feathers", "That doesn't beat your best.", "Best so far: 1 feather"]
 }
 
 test "hunts work when the saved best is damaged, and nothing more can be saved" {
@@ -263,16 +238,16 @@ test "hunts work when the saved best is damaged, and nothing more can be saved" 
   view.tab.tap("Start a hunt")
   wait(121s)
   unsaved = "Best so far: 0 feathers, which this browser couldn't save"
-  expect ending(view) == ["0 feathers", "There was no best to beat, so this hunt sets it.", unsaved]
-  expect_fit(view.tab, ".ending")
+  expect panel(view) == ["0 feathers", "There was no best to beat, so this hunt sets it.", unsaved]
+  expect_fit_on_phones(view, ".ending")
 
   // The best is still known for the rest of this visit.
   view.tab.resize(320, 320)
   view.tab.press_in("Hunt again", "space")
   wait(121s)
-  expect ending(view)[..2] == ["0 feathers", "That equals your best, but doesn't beat it."]
+  expect panel(view)[..2] == ["0 feathers", "That equals your best, but doesn't beat it."]
   view.tab.press("escape")
-  expect ending(view).is_empty()
+  expect panel(view).is_empty()
 }
 
 // The meadow 30 seconds into a visit, with a hunt that began at the given time. That time changes
@@ -376,7 +351,8 @@ fn wears_alarm(view: Viewing, bird: Vec2) -> Bool {
 
 test "in a hunt, a caller shows in its patch, with a mark of alarm if it knows of the fox" {
   set_time_limit(10m)
-  var view = hunting()
+  var view = page_in_hunt(after: 10s)
+  view.skip(until_forgotten)
   unwary = view.pass_until(seen => caller(seen, false))
   expect is_brown(view.color_at(unwary)) and not wears_alarm(view, unwary)
 

@@ -1,20 +1,11 @@
 // Steering keys that are held on the page while the fox is stopped. The twin is only told of those
 // that ought to move it.
 import shading { Vec2, vec2 }
-import test_tabs { css }
-import ./testing/viewing { Viewing }
+import test_tabs
+import ./testing/reading { clock, is_low, shows_hint }
+import ./testing/viewing { Viewing, page_in_hunt, until_landing }
 
 with test_tabs
-
-fn is_low(view: Viewing) -> Bool { view.tab.attribute("Lie low", "aria-pressed") == "true" }
-
-// By the time that this returns, the birds near the fox have landed.
-fn hunting() -> Viewing {
-  var view = Viewing()
-  view.press("h", :start_hunt)
-  view.skip(8s)
-  view
-}
 
 fn repeat_for(edit view: Viewing, key: Str, seconds: Int) {
   for _ in 0..seconds * 2 {
@@ -44,7 +35,8 @@ test "letting go of one of two opposite keys leaves the fox low" {
   set_time_limit(5m)
   (first, second, heading) =
     each(("right", "left", vec2(-1, 0)), ("up", "down", vec2(0, 1)), ("a", "d", vec2(1, 0)))
-  var view = hunting()
+  var view = page_in_hunt()
+  view.skip(until_landing)
   for key in [first, second] { view.tab.key_down(key) }
   view.tab.press("c")
   view.tab.key_up(first)
@@ -59,7 +51,8 @@ test "letting go of one of two opposite keys leaves the fox low" {
 
 test "pressing the opposite of a held key gets the fox up, and the two cancel" {
   set_time_limit(5m)
-  var view = hunting()
+  var view = page_in_hunt()
+  view.skip(until_landing)
   view.tab.key_down("right")
   view.tab.press("c")
   view.skip(1s)
@@ -74,8 +67,8 @@ test "pressing the opposite of a held key gets the fox up, and the two cancel" {
 
 // Right goes down for a hunt's last second, and is still repeating two seconds after it.
 fn holding_right_at_panel() -> Viewing {
-  var view = hunting()
-  view.skip(111s)
+  var view = page_in_hunt()
+  view.skip(119s)
   view.tab.key_down("right")
   steer_twin(edit view, vec2(1, 0))
   repeat_for(edit view, "right", 3)
@@ -89,7 +82,7 @@ test "a key that's held from one hunt into the next doesn't steer until it's pre
   view.tab.click("Hunt again")
   view.twin.obey(:start_hunt)
   repeat_for(edit view, "right", 6)
-  expect view.tab.texts(css("[role=timer]")) == ["1:54"]
+  expect clock(view) == ["1:54"]
   expect_stand(edit view)
 
   view.tab.press("c")
@@ -106,14 +99,15 @@ test "nor does it keep the fox from going back to its own hunting" {
   view.tab.click("Back to watching")
   repeat_for(edit view, "right", 5)
   expect_stand(edit view)
-  expect view.tab.count(css(".hint")) == 0
+  expect not shows_hint(view)
   repeat_for(edit view, "right", 5)
-  expect view.tab.count(css(".hint")) == 1
+  expect shows_hint(view)
 }
 
 test "after a fresh press, the keys that steer are those that are down, whatever the panel heard" {
   set_time_limit(10m)
-  var view = hunting()
+  var view = page_in_hunt()
+  view.skip(until_landing)
   for key in ["right", "up"] { view.tab.key_down(key) }
   view.tab.press("c")
   view.skip(113s)

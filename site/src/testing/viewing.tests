@@ -11,6 +11,12 @@ import ./playing { point_of, run }
 
 pub const window_size: Vec2 = vec2(800, 500)
 
+// This long after a flush, the birds near the fox have landed, and none hides it.
+pub const until_landing = 8s
+
+// And this long after, they've forgotten it too.
+pub const until_forgotten = 16s
+
 pub type Viewing { pub tab: BrowserTab, pub twin: World }
 
 pub fn Viewing.new(has_touch: Bool = false) -> Viewing {
@@ -22,6 +28,14 @@ pub fn Viewing.new(has_touch: Bool = false) -> Viewing {
   tab.set_gpu_drawing(false)
   tab.visit("/")
   Viewing { tab, twin: World() }
+}
+
+// The page just as a hunt begins. Unless it's `after` some time, its twin is `world_in_hunt()`.
+pub fn page_in_hunt(has_touch: Bool = false, after: Duration = 0s) -> Viewing {
+  var view = Viewing(has_touch: has_touch)
+  if after > 0s { view.skip(after) }
+  view.press("h", :start_hunt)
+  view
 }
 
 // Lets time pass, and only draws the end of it, since the tests' GPU is slow.
