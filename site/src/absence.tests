@@ -1,11 +1,28 @@
-// The page while the viewer is away, and the browser takes its GPU.
+// The page when the browser has no GPU or takes it away, and while the tab is hidden.
 import random
-import shading
-import test_tabs { BrowserTab, becomes_true, css, wait }
+import shading { vec2 }
+import test_tabs { BrowserTab, becomes_true, css, open_tab, wait }
 import ./testing/reading { clock, tally }
 import ./testing/viewing { Viewing, is_fur, page_in_hunt }
 
 with test_tabs
+
+test "a browser with no GPU is told why there's no picture" {
+  expect open_tab("/").is_visible("This page needs WebGPU.")
+}
+
+test "the world carries on from where it was after the GPU is lost" {
+  set_time_limit(5m)
+  var view = Viewing()
+  view.hold(vec2(0.25, 0.25))
+  view.pass(3s)
+  view.let_go()
+  view.pass(7s)
+  view.tab.lose_gpu(missing_for: 1s)
+  wait(3s)
+  view.pass(250ms)
+  expect view.twin.field.fox.facing.x < 0 and view.shows_fox()
+}
 
 test "a hunt carries on when the GPU has been lost and found in a hidden tab" {
   set_time_limit(5m)

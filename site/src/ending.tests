@@ -1,7 +1,9 @@
-// The panel that opens when time's up, under a viewer who is still playing.
+// The panel that opens when time's up, and the best that it saves.
 import test_tabs { becomes_true, css, wait }
-import ./testing/reading { clock, is_panel_open, saved_best, shows_hint }
-import ./testing/viewing { Viewing, page_in_hunt }
+import ./testing/reading {
+  clock, expect_fit_on_phones, is_panel_open, panel, report, saved_best, score_card, shows_hint,
+}
+import ./testing/viewing { Viewing, page_in_hunt, until_forgotten }
 
 with test_tabs
 
@@ -113,4 +115,95 @@ test "no press that begins in the panel's first second and a half does anything,
 
   if held_by == :mouse { view.tab.press_in(held, "space") } else { held_by.click(view, held) }
   expect not is_panel_open(view)
+}
+
+// The page in a small window, where a whole hunt passes sooner.
+fn with_best(saved: Str?) -> Viewing {
+  var view = Viewing(has_touch: true)
+  view.tab.resize(320, 320)
+  view.tab.store(:local, "best", saved)
+  view.tab.reload()
+  wait(1s)
+  view
+}
+
+test "after two minutes a panel gives the result, whatever the viewer is doing just then" {
+  set_time_limit(10m)
+  var view = with_best(`{"feathers":3}`)
+  view.tab.press("h")
+  wait(119500ms)
+  expect score_card(view) == ["0:01", "0 feathers"] and panel(view).is_empty()
+  view.tab.key_down("left")
+  view.tab.finger_down(css("canvas"), 30.0, 100.0)
+  wait(1s)
+  view.tab.finger_up()
+  view.tab.key_up("left")
+  view.tab.press("space")
+  expect panel(view) == ["0 feathers", "That doesn't beat your best.", "Best so far: 3 feathers"]
+  expect_fit_on_phones(view, ".ending")
+  expect_fit_on_phones(view, ".ending button")
+
+  view.tab.tap("Back to watching")
+  wait(10s)
+  expect panel(view).is_empty() and not shows_hint(view)
+  wait(2500ms)
+  expect shows_hint(view) and view.tab.is_focused(css("canvas"))
+
+  // The finger that was down has been forgotten, so the next is a tap and not a pinch.
+  view.tab.tap("Start a hunt")
+  view.tab.finger_down(css("canvas"), 430.0, 200.0, finger: 2)
+  view.tab.finger_up(finger: 2)
+  wait(1500ms)
+  expect report(view).size == 1
+}
+
+test "a new best is remembered, and a hunt that's given up counts for nothing" {
+  set_time_limit(10m)
+  var view = page_in_hunt(after: 10s)
+  view.skip(until_forgotten)
+  view.tab.store(:local, "best", `{"feathers":0}`)
+  view.win_feather()
+  view.press("escape", :give_up)
+  view.skip(1s)
+  expect panel(view).is_empty() and saved_best(view) == `{"feathers":0}`
+
+  view.press("h", :start_hunt)
+  view.skip(until_forgotten)
+  expect score_card(view) == ["1:44", "0 feathers"]
+  view.win_feather()
+  expect view.twin.status().score?.feathers == 1
+
+  // The panel takes the place of the help.
+  view.tab.resize(320, 320)
+  view.tab.press("?")
+  wait(104s)
+  expect panel(view) == ["1 feather", "A new best! It beats 0.", "Best so far: 1 feather"]
+  view.tab.press("h")
+  wait(1s)
+  expect view.tab.count(css("dialog")) == 0 and score_card(view)[1] == "0 feathers"
+
+  view.tab.reload()
+  wait(1s)
+  view.tab.press("h")
+  wait(121s)
+  expect panel(view) == ["0 feathers", "That doesn't beat your best.", "Best so far: 1 feather"]
+}
+
+test "hunts work when the saved best is damaged, and nothing more can be saved" {
+  set_time_limit(10m)
+  var view = with_best(`{"feathers":-`)
+  view.tab.set_storage_full(true)
+  view.tab.tap("Start a hunt")
+  wait(121s)
+  unsaved = "Best so far: 0 feathers, which this browser couldn't save"
+  expect panel(view) == ["0 feathers", "There was no best to beat, so this hunt sets it.", unsaved]
+  expect_fit_on_phones(view, ".ending")
+
+  // The best is still known for the rest of this visit.
+  view.tab.resize(320, 320)
+  view.tab.press_in("Hunt again", "space")
+  wait(121s)
+  expect panel(view)[..2] == ["0 feathers", "That equals your best, but doesn't beat it."]
+  view.tab.press("escape")
+  expect panel(view).is_empty()
 }

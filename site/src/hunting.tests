@@ -1,11 +1,9 @@
 // A hunt, as it's played on the page.
 import shading { Rgb, Vec2, direction, vec2 }
-import test_tabs { css, role, wait }
+import test_tabs { css, role }
 import ./scene/prizes
 import ./scene/quail
-import ./testing/reading {
-  expect_fit_on_phones, is_low, panel, report, saved_best, score_card, shows_hint,
-}
+import ./testing/reading { expect_fit_on_phones, is_low, report, score_card }
 import ./testing/viewing { Viewing, is_brown, is_fog, page_in_hunt, until_forgotten }
 
 with test_tabs
@@ -81,32 +79,11 @@ test "C makes the fox crouch, even with a key held, and a fresh steering key get
   expect is_low(view)
 }
 
-// Where to tap so as to land just short of a lost bird that's near, and knows of no fox.
-fn beside_prey(view: Viewing) -> Vec2? {
-  (meadow, from) = (view.twin.field, view.twin.field.fox.at())
-  prey = try meadow.flock.families
-    .filter(covey => covey.home is none)
-    .flat_map(covey => covey.birds)
-    .first_where(member => {
-      member.act == :keep_still
-        and member.known_fox(meadow.tick()) is none
-        and (member.at.meters() - from).length() < 9.6
-    })
-
-  from + (prey.at.meters() - from).normalize_or_zero() * 6.3
-}
-
-// Leaps at such a bird, and returns a quarter of a second after the landing.
-fn win_feather(edit view: Viewing) {
-  view.tap(view.pass_until(beside_prey))
-  view.skip(1s)
-}
-
 test "a line says for three seconds what came of a pounce, and the card counts the feathers" {
   set_time_limit(5m)
   var view = page_in_hunt(after: 10s)
   view.skip(until_forgotten)
-  win_feather(edit view)
+  view.win_feather()
   pounce = view.twin.field.hunt?.pounces.last() else panic("It hasn't landed.")
   expect pounce.won.size == 1 and score_card(view)[1] == "1 feather"
   expect report(view) == ["{pounce.flushed} flushed, 1 feather"]
@@ -127,7 +104,7 @@ test "a won feather rises golden over its bird's place, and then is gone" {
   set_time_limit(5m)
   var view = page_in_hunt(after: 10s)
   view.skip(until_forgotten)
-  win_feather(edit view)
+  view.win_feather()
   view.pass(750ms)
   meadow = copy view.twin.field
   pounce = meadow.hunt?.pounces.last() else panic("It hasn't landed.")
@@ -157,97 +134,6 @@ test "the way into a hunt, and the hunt itself, fit a phone either way up" {
   expect report(view).size == 1
   expect_fit_on_phones(view, ".glass")
   expect_fit_on_phones(view, "button")
-}
-
-// The page in a small window, where a whole hunt passes sooner.
-fn with_best(saved: Str?) -> Viewing {
-  var view = Viewing(has_touch: true)
-  view.tab.resize(320, 320)
-  view.tab.store(:local, "best", saved)
-  view.tab.reload()
-  wait(1s)
-  view
-}
-
-test "after two minutes a panel gives the result, whatever the viewer is doing just then" {
-  set_time_limit(10m)
-  var view = with_best(`{"feathers":3}`)
-  view.tab.press("h")
-  wait(119500ms)
-  expect score_card(view) == ["0:01", "0 feathers"] and panel(view).is_empty()
-  view.tab.key_down("left")
-  view.tab.finger_down(css("canvas"), 30.0, 100.0)
-  wait(1s)
-  view.tab.finger_up()
-  view.tab.key_up("left")
-  view.tab.press("space")
-  expect panel(view) == ["0 feathers", "That doesn't beat your best.", "Best so far: 3 feathers"]
-  expect_fit_on_phones(view, ".ending")
-  expect_fit_on_phones(view, ".ending button")
-
-  view.tab.tap("Back to watching")
-  wait(10s)
-  expect panel(view).is_empty() and not shows_hint(view)
-  wait(2500ms)
-  expect shows_hint(view) and view.tab.is_focused(css("canvas"))
-
-  // The finger that was down has been forgotten, so the next is a tap and not a pinch.
-  view.tab.tap("Start a hunt")
-  view.tab.finger_down(css("canvas"), 430.0, 200.0, finger: 2)
-  view.tab.finger_up(finger: 2)
-  wait(1500ms)
-  expect report(view).size == 1
-}
-
-test "a new best is remembered, and a hunt that's given up counts for nothing" {
-  set_time_limit(10m)
-  var view = page_in_hunt(after: 10s)
-  view.skip(until_forgotten)
-  view.tab.store(:local, "best", `{"feathers":0}`)
-  win_feather(edit view)
-  view.press("escape", :give_up)
-  view.skip(1s)
-  expect panel(view).is_empty() and saved_best(view) == `{"feathers":0}`
-
-  view.press("h", :start_hunt)
-  view.skip(until_forgotten)
-  expect score_card(view) == ["1:44", "0 feathers"]
-  win_feather(edit view)
-  expect view.twin.status().score?.feathers == 1
-
-  // The panel takes the place of the help.
-  view.tab.resize(320, 320)
-  view.tab.press("?")
-  wait(104s)
-  expect panel(view) == ["1 feather", "A new best! It beats 0.", "Best so far: 1 feather"]
-  view.tab.press("h")
-  wait(1s)
-  expect view.tab.count(css("dialog")) == 0 and score_card(view)[1] == "0 feathers"
-
-  view.tab.reload()
-  wait(1s)
-  view.tab.press("h")
-  wait(121s)
-  expect panel(view) == ["0 feathers", "That doesn't beat your best.", "Best so far: 1 feather"]
-}
-
-test "hunts work when the saved best is damaged, and nothing more can be saved" {
-  set_time_limit(10m)
-  var view = with_best(`{"feathers":-`)
-  view.tab.set_storage_full(true)
-  view.tab.tap("Start a hunt")
-  wait(121s)
-  unsaved = "Best so far: 0 feathers, which this browser couldn't save"
-  expect panel(view) == ["0 feathers", "There was no best to beat, so this hunt sets it.", unsaved]
-  expect_fit_on_phones(view, ".ending")
-
-  // The best is still known for the rest of this visit.
-  view.tab.resize(320, 320)
-  view.tab.press_in("Hunt again", "space")
-  wait(121s)
-  expect panel(view)[..2] == ["0 feathers", "That equals your best, but doesn't beat it."]
-  view.tab.press("escape")
-  expect panel(view).is_empty()
 }
 
 // The meadow 30 seconds into a visit, with a hunt that began at the given time. That time changes

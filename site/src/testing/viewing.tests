@@ -97,6 +97,27 @@ pub fn Viewing.tap(edit self, place: Vec2) {
   @twin.obey(:tap(point))
 }
 
+// Where to tap so as to land just short of a lost bird that's near, and knows of no fox.
+fn beside_prey(view: Viewing) -> Vec2? {
+  (meadow, from) = (view.twin.field, view.twin.field.fox.at())
+  prey = try meadow.flock.families
+    .filter(covey => covey.home is none)
+    .flat_map(covey => covey.birds)
+    .first_where(member => {
+      member.act == :keep_still
+        and member.known_fox(meadow.tick()) is none
+        and (member.at.meters() - from).length() < 9.6
+    })
+
+  from + (prey.at.meters() - from).normalize_or_zero() * 6.3
+}
+
+// Leaps at such a bird, and returns a quarter of a second after the landing.
+pub fn Viewing.win_feather(edit self) {
+  @tap(@pass_until(beside_prey))
+  @skip(1s)
+}
+
 // Whether the page has drawn the fox's body where its twin is, wherever nothing flies over it.
 pub fn Viewing.shows_fox(self) -> Bool {
   open = @uncovered_fur()

@@ -1,16 +1,12 @@
+// The picture, as the page draws it outside a hunt.
 import math { tau }
 import shading { Vec2, direction, exp, vec2 }
-import test_tabs { css, open_tab, wait }
-import ./rules/knot
-import ./rules/spot
-import ./scene/feathers
-import ./testing/viewing { Viewing, is_brown, is_fog, is_fur, is_grass, likeness }
+import test_tabs
+import ../rules/knot
+import ../rules/spot
+import ../testing/viewing { Viewing, is_brown, is_fog, is_fur, is_grass, likeness }
 
 with test_tabs
-
-test "a browser with no GPU is told why there's no picture" {
-  expect open_tab("/").is_visible("This page needs WebGPU.")
-}
 
 // Twelve places that are evenly spaced around a center.
 fn circle(center: Vec2, radius: F32) -> List<Vec2> {
@@ -124,19 +120,6 @@ test "the fox is red with a white tip to its tail, and the view follows it" {
 
   tip = view.color_at(hunter.spine[5].mix(hunter.spine[6], 0.5))
   expect tip.r > 200 and tip.g > 190 and tip.b > 170
-}
-
-test "the world carries on from where it was after the GPU is lost" {
-  set_time_limit(5m)
-  var view = Viewing()
-  view.hold(vec2(0.25, 0.25))
-  view.pass(3s)
-  view.let_go()
-  view.pass(7s)
-  view.tab.lose_gpu(missing_for: 1s)
-  wait(3s)
-  view.pass(250ms)
-  expect view.twin.field.fox.facing.x < 0 and view.shows_fox()
 }
 
 test "a pounce on a family leaves feathers in the air" {
