@@ -4,7 +4,9 @@ import shading { Vec2, direction, exp, vec2 }
 import test_tabs
 import ../rules/knot
 import ../rules/spot
-import ../testing/viewing { Viewing, is_brown, is_fog, is_fur, is_grass, likeness }
+import ../testing/viewing {
+  Viewing, first_print, is_brown, is_fog, is_fur, is_grass, likeness, side_of,
+}
 
 with test_tabs
 
@@ -105,8 +107,7 @@ test "a reunion lights up the family's footprints, and ties them in a knot" {
   )
   sample = List.filled_by(20, k => strides[k * strides.size / 20])
   expect sample.count(stride => {
-    side = (stride.to - stride.from).normalize_or_zero().perpendicular()
-    view.stands_out(stride.from.mix(stride.to, 0.22) + side * 0.125, stride.to + side * 0.6, family)
+    view.stands_out(first_print(stride), stride.to + side_of(stride) * 0.6, family)
   }) > 12
 }
 
@@ -154,13 +155,8 @@ test "a searching bird leaves footprints that show through the fog" {
         and view.is_bare(stride.from)
     }) else continue
 
-    side = (stride.to - stride.from).normalize_or_zero().perpendicular()
     checked += 1
-    if view.stands_out(
-      stride.from.mix(stride.to, 0.22) + side * 0.125,
-      stride.from + side * 0.5,
-      family,
-    ) {
+    if view.stands_out(first_print(stride), stride.from + side_of(stride) * 0.5, family) {
       seen += 1
     }
   }

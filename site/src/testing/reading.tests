@@ -43,3 +43,7 @@ pub fn expect_fit_on_phones(view: Viewing, selector: Str) {
     expect_fit(view, selector, width, height)
   }
 }
+
+pub fn shows_top_of_help(view: Viewing) -> Bool {
+  view.tab.bounding_box(css("dialog h2")).y >= view.tab.bounding_box(css("dialog")).y
+}

@@ -185,6 +185,16 @@ pub fn Viewing.is_unlit(self, place: Vec2) -> Bool {
   })
 }
 
+// The middle of a stride's first footprint.
+pub fn first_print(stride: trails.Stride) -> Vec2 {
+  stride.from.mix(stride.to, 0.22) + side_of(stride) * 0.125
+}
+
+// One meter toward the side of a stride that its first footprint is on.
+pub fn side_of(stride: trails.Stride) -> Vec2 {
+  (stride.to - stride.from).normalize_or_zero().perpendicular()
+}
+
 // Whether no footprint lies on a place.
 fn Viewing.is_untrodden(self, place: Vec2) -> Bool {
   @twin.field.trails.all(trail => {
