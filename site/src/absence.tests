@@ -2,8 +2,8 @@
 import random
 import shading { vec2 }
 import test_tabs { BrowserTab, becomes_true, css, open_tab, wait }
-import ./testing/reading { clock, tally }
-import ./testing/viewing { Viewing, is_fur, page_in_hunt }
+import ./testing/reading { clock, is_panel_open, panel, tally }
+import ./testing/viewing { Viewing, is_fur, page_in_hunt, page_with_best }
 
 with test_tabs
 
@@ -63,6 +63,22 @@ test "so does the search, and the card is still the same bird's" {
   expect name == [page.name] and view.shows_fox()
   expect view.tab.texts(css(".diary hgroup")) == ["{page.name} {page.doing} · {page.count}"]
   expect tally(view) == ["{status.together} of 240 families together"]
+}
+
+test "the panel outlasts a lost GPU, and so does the highest best that isn't damaged" {
+  set_time_limit(10m)
+  view = page_with_best(`{"feathers":1920}`)
+  view.tab.press("h")
+  wait(121s)
+  words: List<Text> = ["0 feathers", "That doesn't beat your best.", "Best so far: 1,920 feathers"]
+  expect panel(view) == words
+
+  view.tab.lose_gpu(missing_for: 5s)
+  wait(12s)
+  expect panel(view) == words
+  view.tab.click("Hunt again")
+  wait(500ms)
+  expect not is_panel_open(view) and clock(view) == ["2:00"]
 }
 
 // The hunt's clock, which isn't shown while the browser has no GPU to give.

@@ -1,7 +1,8 @@
 // These give the page real events and its twin the Inputs that they stand for, and compare the two.
 import shading { vec2 }
 import test_tabs { css }
-import ./testing/viewing { Viewing, is_fog, is_fur, until_landing }
+import ./testing/reading { report, shows_hint }
+import ./testing/viewing { Viewing, is_fog, is_fur, page_in_hunt, until_landing, window_size }
 
 with test_tabs
 
@@ -29,6 +30,38 @@ test "holding leads the fox, and a quick click makes it pounce" {
   view.tap(view.twin.field.fox.at() + vec2(0, 12))
   _ = view.pass_until(seen => if seen.twin.field.fox.lift() > 0 { true } else { none })
   expect view.shows_fox()
+}
+
+test "a press of a quarter of a second is a tap, and one of half a second isn't" {
+  set_time_limit(5m)
+  var view = page_in_hunt()
+  view.skip(500ms)
+  for (time, is_tap) in [(500ms, false), (250ms, true)] {
+    view.hold(vec2(450, 250) / window_size)
+    view.skip(time)
+    view.let_go()
+    view.skip(2s)
+    expect report(view).size == if is_tap { 1 } else { 0 }
+  }
+}
+
+test "a click of the right button does nothing to the fox" {
+  set_time_limit(5m)
+  var view = Viewing()
+  view.skip(1s)
+  view.tab.right_click(css("canvas"))
+  view.skip(1s)
+  expect shows_hint(view)
+
+  // The same click of the left button is a pounce.
+  view.press("h", :start_hunt)
+  view.skip(1s)
+  view.tab.right_click(css("canvas"))
+  view.skip(2s)
+  expect report(view).is_empty()
+  view.tab.click(css("canvas"))
+  view.skip(2s)
+  expect report(view).size == 1
 }
 
 test "the arrow keys steer the fox until they're let go" {

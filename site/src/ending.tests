@@ -3,7 +3,7 @@ import test_tabs { becomes_true, css, wait }
 import ./testing/reading {
   clock, expect_fit_on_phones, is_panel_open, panel, report, saved_best, score_card, shows_hint,
 }
-import ./testing/viewing { Viewing, page_in_hunt, until_forgotten }
+import ./testing/viewing { Viewing, page_in_hunt, page_with_best, until_forgotten }
 
 with test_tabs
 
@@ -117,19 +117,9 @@ test "no press that begins in the panel's first second and a half does anything,
   expect not is_panel_open(view)
 }
 
-// The page in a small window, where a whole hunt passes sooner.
-fn with_best(saved: Str?) -> Viewing {
-  var view = Viewing(has_touch: true)
-  view.tab.resize(320, 320)
-  view.tab.store(:local, "best", saved)
-  view.tab.reload()
-  wait(1s)
-  view
-}
-
 test "after two minutes a panel gives the result, whatever the viewer is doing just then" {
   set_time_limit(10m)
-  var view = with_best(`{"feathers":3}`)
+  var view = page_with_best(`{"feathers":3}`)
   view.tab.press("h")
   wait(119500ms)
   expect score_card(view) == ["0:01", "0 feathers"] and panel(view).is_empty()
@@ -191,7 +181,7 @@ test "a new best is remembered, and a hunt that's given up counts for nothing" {
 
 test "hunts work when the saved best is damaged, and nothing more can be saved" {
   set_time_limit(10m)
-  var view = with_best(`{"feathers":-`)
+  var view = page_with_best(`{"feathers":-`)
   view.tab.set_storage_full(true)
   view.tab.tap("Start a hunt")
   wait(121s)

@@ -1,6 +1,7 @@
 // A hunt, as it's played on the page.
+import shading { vec2 }
 import test_tabs { css, role }
-import ./testing/reading { is_low, report, score_card }
+import ./testing/reading { clock, is_low, is_panel_open, report, score_card }
 import ./testing/viewing { Viewing, page_in_hunt, until_forgotten }
 
 with test_tabs
@@ -93,4 +94,31 @@ test "a line says for three seconds what came of a pounce, and the card counts t
   view.tab.press("space")
   view.skip(1s)
   expect report(view)[0].ends_with(" flushed, 0 feathers") and score_card(view)[1] == "1 feather"
+}
+
+// style.css gives the clock its warning color by this class.
+fn is_clock_warning(view: Viewing) -> Bool { view.tab.count(css("[role=timer].urgent")) == 1 }
+
+test "a held pointer or key adds no time, and the clock warns of the last ten seconds" {
+  set_time_limit(10m)
+  var view = page_in_hunt()
+  view.skip(500ms)
+  view.hold(vec2(0.75, 0.5))
+  view.skip(60s)
+  expect clock(view) == ["1:00"]
+
+  view.let_go()
+  view.tab.key_down("left")
+  view.repeat_key("left", 49s)
+  expect clock(view) == ["0:11"] and not is_clock_warning(view)
+  view.repeat_key("left", 1s)
+  expect clock(view) == ["0:10"] and is_clock_warning(view)
+  view.repeat_key("left", 9s)
+  expect clock(view) == ["0:01"] and not is_panel_open(view)
+  view.skip(1s)
+  expect is_panel_open(view)
+
+  view.tab.press("h")
+  view.skip(500ms)
+  expect clock(view) == ["2:00"] and not is_clock_warning(view)
 }

@@ -1,18 +1,11 @@
-// Steering keys that are held on the page while the fox is stopped. The twin is only told of those
-// that ought to move it.
+// Steering keys that are held on the page while the fox is stopped, or the page can't hear them.
+// The twin is only told of those that ought to move it.
 import shading { Vec2, vec2 }
 import test_tabs
 import ./testing/reading { clock, is_low, shows_hint }
 import ./testing/viewing { Viewing, page_in_hunt, until_landing }
 
 with test_tabs
-
-fn repeat_for(edit view: Viewing, key: Str, seconds: Int) {
-  for _ in 0..seconds * 2 {
-    view.tab.key_repeat(key)
-    view.skip(500ms)
-  }
-}
 
 fn steer_twin(edit view: Viewing, heading: Vec2) {
   view.twin.obey(:take_reins)
@@ -40,7 +33,7 @@ test "letting go of one of two opposite keys leaves the fox low" {
   for key in [first, second] { view.tab.key_down(key) }
   view.tab.press("c")
   view.tab.key_up(first)
-  repeat_for(edit view, second, 5)
+  view.repeat_key(second, 5s)
   expect is_low(view)
 
   view.tab.key_up(second)
@@ -71,7 +64,7 @@ fn holding_right_at_panel() -> Viewing {
   view.skip(119s)
   view.tab.key_down("right")
   steer_twin(edit view, vec2(1, 0))
-  repeat_for(edit view, "right", 3)
+  view.repeat_key("right", 3s)
   view.twin.obey(:steer(vec2(0, 0), false))
   view
 }
@@ -81,12 +74,12 @@ test "a key that's held from one hunt into the next doesn't steer until it's pre
   var view = holding_right_at_panel()
   view.tab.click("Hunt again")
   view.twin.obey(:start_hunt)
-  repeat_for(edit view, "right", 6)
+  view.repeat_key("right", 6s)
   expect clock(view) == ["1:54"]
   expect_stand(edit view)
 
   view.tab.press("c")
-  repeat_for(edit view, "right", 2)
+  view.repeat_key("right", 2s)
   expect is_low(view)
   view.tab.key_up("right")
   view.tab.key_down("right")
@@ -97,10 +90,10 @@ test "nor does it keep the fox from going back to its own hunting" {
   set_time_limit(10m)
   var view = holding_right_at_panel()
   view.tab.click("Back to watching")
-  repeat_for(edit view, "right", 5)
+  view.repeat_key("right", 5s)
   expect_stand(edit view)
   expect not shows_hint(view)
-  repeat_for(edit view, "right", 5)
+  view.repeat_key("right", 5s)
   expect shows_hint(view)
 }
 
@@ -120,5 +113,43 @@ test "after a fresh press, the keys that steer are those that are down, whatever
   view.skip(7s)
   expect_stand(edit view)
   view.tab.key_down("left")
+  expect_run(edit view, vec2(0, 1))
+}
+
+test "a key that's let go behind the help stops the fox, which later goes back to its own hunting" {
+  set_time_limit(5m)
+  var view = Viewing()
+  view.tab.key_down("right")
+  steer_twin(edit view, vec2(1, 0))
+  view.repeat_key("right", 20s)
+  view.tab.click("Help")
+  view.twin.obey(:steer(vec2(0, 0), false))
+  view.skip(1s)
+  view.tab.key_up("right")
+  view.tab.click("Back to the meadow")
+  view.pass(10s)
+  expect view.twin.field.fox.speed < 0.01 and view.shows_fox() and not shows_hint(view)
+  view.skip(2s)
+  expect shows_hint(view)
+}
+
+test "opening the help, or leaving the window, makes the page forget a held key until it repeats" {
+  set_time_limit(5m)
+  var view = page_in_hunt()
+  view.skip(until_landing)
+  view.tab.key_down("down")
+  expect_run(edit view, vec2(0, 1))
+  if each("help", "window") == "help" {
+    view.tab.click("Help")
+    view.tab.click("Back to the meadow")
+  } else {
+    view.tab.hide()
+    view.tab.show()
+  }
+
+  view.twin.obey(:steer(vec2(0, 0), false))
+  view.skip(1s)
+  expect_stand(edit view)
+  view.tab.key_repeat("down")
   expect_run(edit view, vec2(0, 1))
 }

@@ -101,6 +101,39 @@ test "however the fox is sent, the birds hear it come unless Shift is down" {
   expect if is_creeping { loudest == 0 } else { loudest > 1400 }
 }
 
+test "a fox keeps the pace that it was sent at, whatever Shift does on the way" {
+  is_sent_creeping = each(false, true)
+  var world = world_in_hunt()
+  world.obey(:steer(vec2(0, 0), is_sent_creeping))
+  world.obey(:tap(point_of(world, world.field.fox.at() + vec2(28, 0))))
+  run(edit world, 1s)
+  world.obey(:steer(vec2(0, 0), not is_sent_creeping))
+  run(edit world, 1s)
+  (speed, noise) = (world.field.fox.speed, world.field.fox.as_prowler().noise)
+  if is_sent_creeping {
+    expect (speed - 2.2).abs() < 0.01 and noise == 0
+  } else {
+    expect (speed - 8).abs() < 0.01 and 1500 <= noise <= 1550
+  }
+}
+
+test "Space leaps 6 m, and in mid-leap it aims from where the fox is then" {
+  var world = world_in_hunt(), landings = List<Vec2>()
+  (start, ahead) = (world.field.fox.at(), world.field.fox.facing)
+  world.obey(:pounce)
+  run(edit world, 250ms)
+  world.obey(:pounce)
+  for _ in 0..3 * 60 {
+    was_leaping = world.field.fox.is_leaping()
+    world.step()
+    if was_leaping and not world.field.fox.is_leaping() { landings.push(world.field.fox.at()) }
+  }
+
+  [first, second] = landings else panic("It leaps twice.")
+  expect (first - start - ahead * 6).length() < 0.01
+  expect 2 <= (second - first).dot(ahead) and (second - first).length() <= 2.3
+}
+
 test "the fox stops as soon as the keys are let go" {
   var world = World()
   world.obey(:steer(vec2(0, 1), false))
@@ -367,6 +400,17 @@ test "a running fox stops to lie low, and neither Shift nor a key that was alrea
   expect world.field.fox.is_low and world.field.fox.speed < 0.01
 }
 
+test "a pointer that's held all the while that the fox lies low leads it again as it gets up" {
+  var world = world_in_hunt()
+  world.obey(:hold(vec2(0.9, 0.5)))
+  world.obey(:lie_low_or_get_up)
+  run(edit world, 1s)
+  expect world.field.fox.speed < 0.01
+  world.obey(:lie_low_or_get_up)
+  run(edit world, 1s)
+  expect world.field.fox.speed > 7
+}
+
 test "a fox that's told to lie low in mid-leap does so where it lands" {
   var world = world_in_hunt()
   world.obey(:pounce)
@@ -395,6 +439,13 @@ test "a drag that's let go beyond the meadow's edge leaves the fox at rest besid
     if point.x > 1 { expect at.x > 238 }
     if point.x < 0 { expect at.x < 2 and at.y < 2 }
   }
+}
+
+test "a steering key that's held against the meadow's edge keeps the fox running" {
+  var world = World()
+  world.obey(:steer(vec2(0, 1), false))
+  run(edit world, 20s)
+  expect world.field.fox.at().y == 159 and world.field.fox.speed > 7
 }
 
 test "in the middle of the meadow, a drag that's let go outside the window sends the fox there" {

@@ -38,6 +38,16 @@ pub fn page_in_hunt(has_touch: Bool = false, after: Duration = 0s) -> Viewing {
   view
 }
 
+// The page with this saved as its best, in a small window, where a whole hunt passes sooner.
+pub fn page_with_best(saved: Str?) -> Viewing {
+  var view = Viewing(has_touch: true)
+  view.tab.resize(320, 320)
+  view.tab.store(:local, "best", saved)
+  view.tab.reload()
+  wait(1s)
+  view
+}
+
 // Lets time pass, and only draws the end of it, since the tests' GPU is slow.
 pub fn Viewing.pass(edit self, time: Duration) {
   run(edit @twin, time)
@@ -87,6 +97,14 @@ pub fn Viewing.let_go(edit self) {
 pub fn Viewing.press(edit self, key: Str, input: Input) {
   @tab.press(key)
   @twin.obey(input)
+}
+
+// Lets time pass, while a key that's down in the page repeats twice a second.
+pub fn Viewing.repeat_key(edit self, key: Str, time: Duration) {
+  for _ in 0..time.ms() / 500 {
+    @tab.key_repeat(key)
+    @skip(500ms)
+  }
 }
 
 // Clicks on the whole pixel that's nearest to a place in the meadow.
