@@ -55,7 +55,7 @@ pub fn Keyboard.new() -> Keyboard { Keyboard {} }
 // Only a steering key going down is a fresh press. A repeat, letting go and Shift aren't.
 pub fn Keyboard.press(edit self, key: KeyEvent) -> List<Input> {
   steering = @note(key, true)
-  if steers(key) and not key.repeat { [:take_reins, steering] } else { [steering] }
+  if steers(key) and not key.repeat { [:fresh_key, steering] } else { [steering] }
 }
 
 // Keeps track of a key, without counting it as a fresh press.

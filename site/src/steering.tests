@@ -8,7 +8,7 @@ import ./testing/viewing { Viewing, page_in_hunt, until_landing }
 with test_tabs
 
 fn steer_twin(edit view: Viewing, heading: Vec2) {
-  view.twin.obey(:take_reins)
+  view.twin.obey(:fresh_key)
   view.twin.obey(:steer(heading, false))
 }
 

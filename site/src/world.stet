@@ -17,13 +17,13 @@ const steering_reach: F32 = 10
 
 // What the viewer can do. A point runs from (0, 0) to (1, 1) across the window. The fox goes on to
 // the last point that was held, unless that hold is called off. `steer` says where the keys that
-// are down point, and `take_reins` that one of them has just been pressed afresh.
+// are down point, and `fresh_key` that one of them has just been pressed afresh.
 pub type Input =
   | hold(point: Vec2)
   | let_go
   | call_off
   | tap(point: Vec2)
-  | take_reins
+  | fresh_key
   | steer(heading: Vec2, is_creeping: Bool)
   | pounce
   | zoom(factor: F32)
@@ -36,7 +36,8 @@ pub type Input =
 
 // `followed` is the index of the figure that the camera follows, if it isn't the fox. `hand` is the
 // point that's held down, and `swept_from` is where it was when it last pushed the fog. `heading`
-// is where the keys steer, unless the fox has been stopped since one was last pressed.
+// is where the keys that are down point. It doesn't steer while `ignores_keys`, which lasts from
+// when the fox is stopped until a key is pressed afresh.
 pub type World {
   pub readonly field: Field,
   pub readonly camera: Camera,
@@ -146,25 +147,25 @@ pub fn World.obey(edit self, input: Input) {
     input is :start_hunt
   }
 
-  claim @ignores_keys == (is_stopped or (old @ignores_keys and input is not :take_reins))
+  claim @ignores_keys == (is_stopped or (old @ignores_keys and input is not :fresh_key))
   claim if old @ignores_keys and input is :steer(_, _) { identical(@field, old @field) }
-  claim if input is :take_reins { not @field.fox.is_low }
+  claim if input is :fresh_key { not @field.fox.is_low }
 
   if not is_allowed(input, @field.is_hunt_on()) { return }
   match input {
     :hold(point) => (@hand, @swept_from) = (point, @swept_from else point)
-    :let_go => (@hand, @swept_from) = (none, none)
+    :let_go => @drop_hand()
     :call_off => {
-      (@hand, @swept_from) = (none, none)
+      @drop_hand()
       @field.command(:stand)
     }
     :tap(point) => @field.command(:spring(@goal_under(point), @pace()))
-    :take_reins => {
-      @ignores_keys = false
+    :fresh_key => {
+      @heed_keys()
       @field.get_up()
     }
     :steer(heading, is_creeping) => @steer(heading, is_creeping)
-    :pounce => @field.command(:spring(@field.fox.at() + @field.fox.facing * 6, @pace()))
+    :pounce => @field.command(:spring(@field.fox.leap_ahead(), @pace()))
     :zoom(factor) => @camera.zoom(factor)
     :flush => @field.flush()
     :follow_quail => @follow_next_quail()
@@ -172,22 +173,33 @@ pub fn World.obey(edit self, input: Input) {
     :start_hunt => {
       @followed = none
       @field.start_hunt()
-      @drop_reins()
+      @drop_hand_and_ignore_keys()
     }
     :give_up => {
       @field.give_up()
-      @drop_reins()
+      @drop_hand_and_ignore_keys()
     }
     :lie_low_or_get_up if @field.fox.is_low => @field.get_up()
     :lie_low_or_get_up => {
+      // The hand is spared, so that a drag goes on rolling the fog. It can't lead a fox that's low.
       @field.lie_low()
-      @ignores_keys = true
+      @ignore_keys()
     }
   }
 }
 
-// Whatever is being held down stops leading the fox.
-fn World.drop_reins(edit self) { (@hand, @swept_from, @ignores_keys) = (none, none, true) }
+// The field stops the fox as a hunt begins or ends. Whatever the viewer is still holding down would
+// set it off again at the next step.
+fn World.drop_hand_and_ignore_keys(edit self) {
+  @drop_hand()
+  @ignore_keys()
+}
+
+fn World.drop_hand(edit self) { (@hand, @swept_from) = (none, none) }
+
+fn World.ignore_keys(edit self) { @ignores_keys = true }
+
+fn World.heed_keys(edit self) { @ignores_keys = false }
 
 fn World.steer(edit self, heading: Vec2, is_creeping: Bool) {
   is_released = heading == Vec2.zero() and @is_steered()
@@ -206,7 +218,7 @@ pub fn World.step(edit self) {
   if @field.steps % steps_per_sweep == 0 { @sweep_fog() }
   was_hunt_on = @field.is_hunt_on()
   @field.step()
-  if was_hunt_on and not @field.is_hunt_on() { @drop_reins() }
+  if was_hunt_on and not @field.is_hunt_on() { @drop_hand_and_ignore_keys() }
   @camera.follow(@followed_figure()?.after.at else @field.fox.at(), step_seconds)
 }
 
@@ -224,6 +236,7 @@ fn World.sweep_fog(edit self) {
   @field.blow(Gust { at: @camera.place_under(point.mix(from, 0.5)), velocity, radius })
 }
 
+// Sends the fox toward the hand, or else the way that the keys point.
 fn World.lead_fox(edit self) {
   claim if old @ignores_keys and old @hand is none { identical(self, old self) }
 

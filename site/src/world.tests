@@ -226,7 +226,7 @@ fn input_of(kind: u8, x: i8, y: i8) -> Input {
     :let_go,
     :call_off,
     :tap(point),
-    :take_reins,
+    :fresh_key,
     :steer(point.map(shading.sign), y > x),
     :pounce,
     :zoom(shading.exp(point.x * 3)),
@@ -296,7 +296,7 @@ test "a hunt stops a fox that's being led, until something is pressed afresh" {
 
   run(edit world, 2s)
   expect world.field.fox.speed < 0.01
-  if order is :steer(_, _) { world.obey(:take_reins) }
+  if order is :steer(_, _) { world.obey(:fresh_key) }
   world.obey(order)
   run(edit world, 1s)
   expect world.field.fox.speed > 5
@@ -307,7 +307,7 @@ test "however a hunt ends, the meadow carries on, and the fox goes wild twelve s
   gives_up = each(true, false)
   var world = world_in_hunt()
   run(edit world, 118s)
-  world.obey(:take_reins)
+  world.obey(:fresh_key)
   world.obey(:steer(vec2(1, 0), true))
   run(edit world, 1.99s)
   expect world.field.is_hunt_on()
@@ -377,7 +377,7 @@ test "a fox that lies low blinds a bird without a move or a sound, and then cree
 
 test "the fox gets up at a second order, a steering key, a pounce or the end of the hunt" {
   set_time_limit(2m)
-  order: Input? = each(:lie_low_or_get_up, :take_reins, :pounce, :give_up, none)
+  order: Input? = each(:lie_low_or_get_up, :fresh_key, :pounce, :give_up, none)
   var world = lying_low()
   expect world.field.fox.is_low
   if order is some(input) { world.obey(input) } else { run(edit world, 104.9s) }
@@ -387,7 +387,7 @@ test "the fox gets up at a second order, a steering key, a pounce or the end of 
 
 test "a running fox stops to lie low, and neither Shift nor a key that was already down gets it up" {
   var world = world_in_hunt()
-  world.obey(:take_reins)
+  world.obey(:fresh_key)
   world.obey(:steer(vec2(1, 1), false))
   run(edit world, 1s)
   world.obey(:lie_low_or_get_up)

@@ -8,7 +8,11 @@ import ../rules/spot { Spot, meadow_meters, meter }
 pub const creep: F32 = 2.2
 pub const sprint: F32 = 8
 
-const leap_meters: F32 = 6.5
+// These are in meters. The fox leaps at a place once it's within `longest_leap`. A leap straight
+// ahead, as by Space, is shorter than that, so it starts at once and needs no run-up.
+const longest_leap: F32 = 6.5
+const unaimed_leap: F32 = 6
+
 const leap_seconds: F32 = 0.65
 
 // To spring, the fox comes within a leap of the place, and then pounces on it.
@@ -54,8 +58,11 @@ pub fn Fox.lift(self) -> F32 {
 pub fn Fox.is_leaping(self) -> Bool { @leap is not none }
 
 pub fn Fox.is_about_to_leap(self) -> Bool {
-  @plan is :spring(on, _) and (on - @at()).length() <= leap_meters
+  @plan is :spring(on, _) and (on - @at()).length() <= longest_leap
 }
+
+// Where a leap straight ahead would land.
+pub fn Fox.leap_ahead(self) -> Vec2 { @at() + @facing * unaimed_leap }
 
 // About how long the fox will take to get where it's going.
 pub fn Fox.seconds_to_go(self) -> F32 {
