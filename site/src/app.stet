@@ -109,10 +109,10 @@ view Page() {
   <main
     class="dark"
     on.keydown={
-      controls.press_key(event)
-      hud.press(event)
+      controls.key_down(event)
+      hud.perform_shortcut(event)
     }
-    on.keyup={controls.note_key(event, false)}
+    on.keyup={controls.key_up(event)}
   >
     <canvas
       id="meadow"
@@ -121,10 +121,10 @@ view Page() {
       tabindex="0"
       autofocus
       on.mount={@screen = element}
-      on.pointerdown={controls.press(event)}
-      on.pointermove={controls.move(event)}
-      on.pointerup={controls.lift(event)}
-      on.pointercancel={controls.cancel(event)}
+      on.pointerdown={controls.pointer_down(event)}
+      on.pointermove={controls.pointer_move(event)}
+      on.pointerup={controls.pointer_up(event)}
+      on.pointercancel={controls.pointer_cancel(event)}
       on.wheel={controls.turn_wheel(event)}
     ></canvas>
     if @has_gpu == false {

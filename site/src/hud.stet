@@ -44,7 +44,7 @@ fn perform(action: Action) {
     :zoom_out => controls.send(:zoom(1 / 1.5))
     :sound => sound.toggle()
     :help => {
-      controls.release_keys()
+      controls.forget_keys()
       @shows_help = true
     }
   }
@@ -58,12 +58,12 @@ fn return_to_meadow() {
 
 // Call this once, when a hunt has run its full time.
 pub fn end_hunt(feathers: Size) {
-  controls.release_fingers()
+  controls.forget_fingers()
   @shows_help = false
   @verdict = @saved_best.change(it => it.enter(Feathers(feathers)))
 }
 
-pub fn press(key: KeyEvent) {
+pub fn perform_shortcut(key: KeyEvent) {
   if keys.action_of(key, edit @listener) is some(action) { perform(action) }
 }
 
@@ -209,11 +209,11 @@ view Ending(outcome: Verdict) {
     aria-label="Time's up"
     on.close={return_to_meadow()}
     on.keydown={
-      // The page hears keys come up in here, but not go down. They may be held into the next hunt.
-      controls.note_key(event, true)
+      // The page hears keys come up in here, but not go down.
+      controls.key_down_in_panel(event)
 
       // The other shortcuts would take Escape and Space from the dialog.
-      if event.key is "h" | "H" { press(event) }
+      if event.key is "h" | "H" { perform_shortcut(event) }
     }
   >
     <h2 tabindex="-1" autofocus>"Time's up"</h2>

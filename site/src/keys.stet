@@ -54,18 +54,26 @@ pub fn Keyboard.new() -> Keyboard { Keyboard {} }
 
 // Only a steering key going down is a fresh press. A repeat, letting go and Shift aren't.
 pub fn Keyboard.press(edit self, key: KeyEvent) -> List<Input> {
-  steering = @note(key, true)
+  steering = @hold(key)
   if steers(key) and not key.repeat { [:fresh_key, steering] } else { [steering] }
 }
 
-// Keeps track of a key, without counting it as a fresh press.
-pub fn Keyboard.note(edit self, key: KeyEvent, is_down: Bool) -> Input {
+// Counts a key among those that are down, but never as a fresh press.
+pub fn Keyboard.hold(edit self, key: KeyEvent) -> Input {
   @held.retain(code => code != key.code)
-  if is_down and steers(key) { @held.push(key.code) }
+  if steers(key) { @held.push(key.code) }
+  :steer(@heading(), key.shift)
+}
 
+pub fn Keyboard.release(edit self, key: KeyEvent) -> Input {
+  @held.retain(code => code != key.code)
+  :steer(@heading(), key.shift)
+}
+
+fn Keyboard.heading(self) -> Vec2 {
   var heading = vec2(0, 0)
   for code in @held { heading += heading_of(code) }
-  :steer(heading, key.shift)
+  heading
 }
 
 // Shift is for creeping, so it makes no difference here.

@@ -62,7 +62,7 @@ test "the keys that are down steer together, but a stopped fox waits for a fresh
     var inputs = List<Input>()
     match dice.below(12) {
       0..=5 if down.has(code) => {
-        inputs = [keyboard.note(KeyEvent { code, shift }, false)]
+        inputs = [keyboard.release(KeyEvent { code, shift })]
         _ = down.swap_remove(code)
         _ = known.swap_remove(code)
       }
@@ -79,7 +79,7 @@ test "the keys that are down steer together, but a stopped fox waits for a fresh
       8 => {
         shift = not shift
         key = KeyEvent { code: "ShiftLeft", shift }
-        inputs = if shift { keyboard.press(key) } else { [keyboard.note(key, false)] }
+        inputs = if shift { keyboard.press(key) } else { [keyboard.release(key)] }
       }
       9 => {
         (keyboard, known) = (Keyboard(), Set())
