@@ -3,10 +3,13 @@ import browser
 import gpu
 import graphics
 import shading { vec2 }
+import ./actions
 import ./arrow { Arrow }
 import ./controls
+import ./ending { Ending }
 import ./field/field { Field, step_seconds }
 import ./field/hunt { Hunt }
+import ./help { Help }
 import ./hud { Hud, Waymark }
 import ./labels { Label }
 import ./rules/family { Family }
@@ -79,7 +82,7 @@ fn animate(edit place: World, canvas: HTMLCanvasElement, started: F64) {
     picture.draw(canvas, place)
     latest = place.status()
     if latest.final_feathers is some(feathers) and @status?.final_feathers is none {
-      hud.end_hunt(feathers)
+      ending.end_hunt(feathers)
     }
 
     if @status != latest { @status = latest }
@@ -110,7 +113,7 @@ view Page() {
     class="dark"
     on.keydown={
       controls.key_down(event)
-      hud.perform_shortcut(event)
+      actions.perform_shortcut(event)
     }
     on.keyup={controls.key_up(event)}
   >
@@ -137,6 +140,8 @@ view Page() {
         }
       </div>
       <Hud status={status}/>
+      if help.is_open { <Help/> }
+      if ending.verdict is some(verdict) { <Ending outcome={verdict}/> }
       if @way is some(way) { <Waymark way={way}/> }
     }
   </main>

@@ -1,4 +1,4 @@
-import test_tabs { css, role }
+import test_tabs { css }
 import ./testing/reading {
   expect_fit, expect_fit_on_phones, report, shows_hint, shows_top_of_help, tally,
 }
@@ -93,18 +93,6 @@ test "no button takes the keys from the meadow by a click, or makes the fox poun
   expect view.tab.count(css(".diary")) == 0 and view.tab.is_visible("Turn sound off")
 }
 
-test "the help opens from the keyboard, and everything fits a phone" {
-  set_time_limit(5m)
-  var view = Viewing()
-  view.tab.resize(360, 640)
-  view.skip(1s)
-  expect_fit(view, ".glass", 360, 640)
-  view.tab.press_in("Help", "space")
-  expect view.tab.has_text(role(:dialog), "You are the fox.")
-  view.tab.click("Back to the meadow")
-  expect not view.tab.is_visible(role(:dialog))
-}
-
 // The page when it has the most to say: the hint, and the card of a bird with seven relatives.
 fn at_its_fullest(has_touch: Bool = false) -> Viewing {
   var view = Viewing(has_touch: has_touch)
@@ -122,14 +110,6 @@ test "on a phone that's held sideways, the buttons don't cover the card" {
   view = at_its_fullest()
   view.tab.resize(667, 320)
   expect not view.tab.bounding_box(css(".diary")).overlaps(view.tab.bounding_box(css(".tools")))
-}
-
-test "in a short window, the help opens at its beginning" {
-  set_time_limit(5m)
-  var view = Viewing()
-  view.skip(1s)
-  view.tab.click("Help")
-  expect shows_top_of_help(view)
 }
 
 test "in a window of any shape, all the words are on the screen and none covers another" {
