@@ -1,17 +1,18 @@
 // The page: it passes input to the world, steps it 60 times a second, and draws it on each frame.
 import browser
-import gpu
 import graphics
 import shading { vec2 }
 import ./actions
 import ./arrow { Arrow }
 import ./controls
 import ./ending { Ending }
-import ./field/field { Field, step_seconds }
+import ./field/field { Field }
 import ./field/hunt { Hunt }
+import ./gpu_watch
 import ./help { Help }
 import ./hud { Hud, Waymark }
 import ./labels { Label }
+import ./pacer { Pacer }
 import ./rules/family { Family }
 import ./scene/scene { Scene }
 import ./sound
@@ -28,84 +29,74 @@ claim never uses Hunt.spring except [Field.step]
 claim never uses Hunt.land except [Field.step]
 
 var screen: HTMLCanvasElement? = none
-var has_gpu: Bool? = none
-var gpus_lost = 0
+
+// What lies over the picture, as of the latest frame.
 var status: Status? = none
 var names: List<Label> = []
 var way: Arrow? = none
-
-// A browser may take its GPU away, as after a long sleep, and then have none for a while.
-task find_gpu {
-  loop {
-    @has_gpu = await gpu.start()
-    if @has_gpu == true {
-      await gpu.lost()
-      @has_gpu = none
-      @gpus_lost += 1
-    }
-
-    await sleep(2s)
-  }
-}
 
 // The world outlives the GPU, and waits while there's none.
 task play {
   run while @screen is some(canvas)
 
-  var place = World()
-  if canvas.client_width < 600 { place.obey(:zoom(1.35)) }  // Birds would be specks on a phone.
+  var world = World()
+  if canvas.client_width < 600 { world.obey(:zoom(1.35)) }  // Birds would be specks on a phone.
   loop {
     started = await Window.next_frame()
-    for input in controls.collect() { place.obey(input) }
-    if @has_gpu == true { await animate(edit place, canvas, started) }
+    obey_controls(edit world)
+    if gpu_watch.availability == :ready { await animate(edit world, canvas, started) }
   }
 }
 
-// Runs until the GPU is lost. Frame times are in milliseconds.
-fn animate(edit place: World, canvas: HTMLCanvasElement, started: F64) {
-  lost_before = @gpus_lost
-  var picture = Scene(), last_frame = started, unspent = step_seconds / 4
+// Runs until the GPU is lost, since the scene goes with it.
+fn animate(edit world: World, canvas: HTMLCanvasElement, started: F64) {
+  losses_before = gpu_watch.losses
+  var scene = Scene(), pacer = Pacer(started)
   loop {
     now = await Window.next_frame()
+    if gpu_watch.losses != losses_before { return }
 
-    // A hidden tab may have a new GPU by its next frame, and the picture went with the old one.
-    if @gpus_lost != lost_before { return }
-
-    graphics.resize_to_display(canvas, most_pixels: 3_000_000)
-    place.resize(F32(max(canvas.width, 1)) / F32(max(canvas.height, 1)))
-    for input in controls.collect() { place.obey(input) }
-
-    // A hidden tab gets no frames, so the gap is limited.
-    unspent = min(unspent + F32(now - last_frame) / 1000, 15.5 * step_seconds)
-    last_frame = now
-    spend(edit place, edit unspent)
-    picture.draw(canvas, place)
-    latest = place.status()
-    if latest.final_feathers is some(feathers) and @status?.final_feathers is none {
-      ending.end_hunt(feathers)
-    }
-
-    if @status != latest { @status = latest }
-    window = vec2(F32(canvas.client_width), F32(canvas.client_height))
-    placed = labels.place(place, window)
-    if @names != placed { @names = placed }
-    aimed = arrow.place(place, window)
-    if @way != aimed { @way = aimed }
+    fit_to_window(edit world, canvas)
+    obey_controls(edit world)
+    advance(edit world, pacer.steps_due(now))
+    scene.draw(canvas, world)
+    update_overlay(world, canvas)
   }
 }
 
-// Takes as many whole steps as there's time for, and plays the calls that are made meanwhile.
-fn spend(edit place: World, edit seconds: F32) {
-  before = place.field.time()
-  while seconds >= step_seconds {
-    place.step()
-    seconds -= step_seconds
+fn fit_to_window(edit world: World, canvas: HTMLCanvasElement) {
+  graphics.resize_to_display(canvas, most_pixels: 3_000_000)
+  world.resize(F32(max(canvas.width, 1)) / F32(max(canvas.height, 1)))
+}
+
+fn obey_controls(edit world: World) {
+  for input in controls.collect() { world.obey(input) }
+}
+
+// Takes the steps, plays the calls that are made meanwhile, and ends a hunt that runs out of time.
+fn advance(edit world: World, steps: Size) {
+  (since, was_hunt_on) = (world.field.time(), world.field.is_hunt_on())
+  for _ in 0..steps { world.step() }
+  if sound.is_on {
+    for whistle in whistles.heard(world.field.calls, since, world.camera.view()) {
+      sound.play(whistle)
+    }
   }
 
-  if not sound.is_on { return }
-  for whistle in whistles.heard(place.field.calls, before, place.camera.view()) {
-    sound.play(whistle)
+  if was_hunt_on and world.field.hunt is some(chase) and not chase.is_on() {
+    ending.end_hunt(chase.feathers())
   }
+}
+
+// A var is only set when it changes, so that most frames leave the page's words alone.
+fn update_overlay(world: World, canvas: HTMLCanvasElement) {
+  window = vec2(F32(canvas.client_width), F32(canvas.client_height))
+  new_status = world.status()
+  new_names = labels.place(world, window)
+  new_way = arrow.place(world, window)
+  if @status != new_status { @status = new_status }
+  if @names != new_names { @names = new_names }
+  if @way != new_way { @way = new_way }
 }
 
 view Page() {
@@ -130,7 +121,7 @@ view Page() {
       on.pointercancel={controls.pointer_cancel(event)}
       on.wheel={controls.turn_wheel(event)}
     ></canvas>
-    if @has_gpu == false {
+    if gpu_watch.availability == :missing {
       <p class="notice">"This page needs WebGPU."</p>
     } else if @status is some(status) {
       // The card says all that these do, for those who can't see them.

@@ -58,8 +58,7 @@ pub fn World.new() -> World {
   World { camera: Camera(meadow.fox.at()), field: meadow }
 }
 
-// What the page says in words. It has a `score` while a hunt is on, and `final_feathers` from when
-// one runs out of time until the next begins.
+// What the page says in words. It has a `score` while a hunt is on.
 pub data Status {
   together: Size,
   is_fox_wild: Bool,
@@ -67,7 +66,6 @@ pub data Status {
   diary: Diary?,
   score: Score?,
   report: Report?,
-  final_feathers: Size?,
 }
 
 pub fn World.status(self) -> Status {
@@ -83,7 +81,6 @@ pub fn World.status(self) -> Status {
     diary,
     score: if @field.hunt is some(chase) and chase.is_on() { Score(chase) } else { none },
     report: if @field.hunt is some(chase) { score.report(chase, @field.steps) } else { none },
-    final_feathers: if @field.is_hunt_on() { none } else { @field.hunt?.feathers() },
   }
 }
 

@@ -26,13 +26,13 @@ test "the world carries on from where it was after the GPU is lost" {
 
 test "a hunt carries on when the GPU has been lost and found in a hidden tab" {
   set_time_limit(5m)
-  (losses, away) = each((1, 3s), (1, 10m), (2, 3s))
+  (times, away) = each((1, 3s), (1, 10m), (2, 3s))
   var view = page_in_hunt()
   view.skip(4500ms)
   expect clock(view) == ["1:56"]
 
   view.tab.hide()
-  for _ in 0..losses {
+  for _ in 0..times {
     view.tab.lose_gpu(missing_for: 0s)
     wait(away)
   }
