@@ -116,7 +116,7 @@ every sixth step is a tick, when the birds act and then look and listen.
   back, and counting just the hunts that ran their time are only tested.
 - **The arrow never leads to a family that's together,** or shows while a quail is followed
   (arrow.stet). Its bird is the nearest lost one that a hunt doesn't hide, and it has one exactly
-  when 20 families or fewer are searching and that bird is at least 10 m off (field/lead.stet). In a
+  when 20 families or fewer are searching and that bird is at least 10 m off (field/lost_bird.stet). In a
   hunt, that bird is in the air or in a call's patch. The proofs only cover choosing the bird.
   Finding the patches, and showing an arrow that points at the bird, are only tested.
 

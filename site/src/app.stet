@@ -10,7 +10,7 @@ import ./field/field { Field }
 import ./field/hunt { Hunt }
 import ./gpu_watch
 import ./help { Help }
-import ./hud { Hud, Waymark }
+import ./hud { ArrowView, Hud, LabelsView }
 import ./labels { Label }
 import ./pacer { Pacer }
 import ./rules/family { Family }
@@ -31,9 +31,9 @@ claim never uses Hunt.land except [Field.step]
 var screen: HTMLCanvasElement? = none
 
 // What lies over the picture, as of the latest frame.
-var status: Status? = none
-var names: List<Label> = []
-var way: Arrow? = none
+var shown_status: Status? = none
+var shown_labels: List<Label> = []
+var shown_arrow: Arrow? = none
 
 // The world outlives the GPU, and waits while there's none.
 task play {
@@ -92,11 +92,11 @@ fn advance(edit world: World, steps: Size) {
 fn update_overlay(world: World, canvas: HTMLCanvasElement) {
   window = vec2(F32(canvas.client_width), F32(canvas.client_height))
   new_status = world.status()
-  new_names = labels.place(world, window)
-  new_way = arrow.place(world, window)
-  if @status != new_status { @status = new_status }
-  if @names != new_names { @names = new_names }
-  if @way != new_way { @way = new_way }
+  new_labels = labels.lay_out(world, window)
+  new_arrow = arrow.lay_out(world, window)
+  if @shown_status != new_status { @shown_status = new_status }
+  if @shown_labels != new_labels { @shown_labels = new_labels }
+  if @shown_arrow != new_arrow { @shown_arrow = new_arrow }
 }
 
 view Page() {
@@ -123,17 +123,12 @@ view Page() {
     ></canvas>
     if gpu_watch.availability == :missing {
       <p class="notice">"This page needs WebGPU."</p>
-    } else if @status is some(status) {
-      // The card says all that these do, for those who can't see them.
-      <div class="names" aria-hidden="true">
-        for label in @names {
-          <span style.left="{F64(label.at.x)}px" style.top="{F64(label.at.y)}px">{label.name}</span>
-        }
-      </div>
+    } else if @shown_status is some(status) {
+      <LabelsView labels={@shown_labels}/>
       <Hud status={status}/>
       if help.is_open { <Help/> }
       if ending.verdict is some(verdict) { <Ending outcome={verdict}/> }
-      if @way is some(way) { <Waymark way={way}/> }
+      if @shown_arrow is some(shown) { <ArrowView arrow={shown}/> }
     }
   </main>
 }

@@ -1,9 +1,9 @@
-// The arrow beside the fox, which points the way to the last lost birds. It lies over the
+// The arrow beside the fox, which points to the last lost birds. It lies over the
 // picture, so it's placed in the page's pixels.
 import math { tau }
 import shading { Camera2d, Vec2, vec2 }
 import ./field/field { Field }
-import ./field/lead { Lead }
+import ./field/lost_bird { LostBird }
 import ./rules/bird { Bird }
 import ./rules/spot { Spot }
 import ./scene/rings
@@ -21,40 +21,40 @@ const clearance: F32 = 2
 const margin: F32 = 28
 
 // `window` is the size of the picture, in pixels.
-pub fn place(scene: World, window: Vec2) -> Arrow? {
-  // It never leads to a family that's together, and never shows while a quail is followed.
+pub fn lay_out(world: World, window: Vec2) -> Arrow? {
+  // It never points to a family that's together, and never shows while a quail is followed.
   claim if result is some(shown) {
-    scene.field.flock.families[shown.family].home is none and scene.followed_figure() is none
+    world.field.flock.families[shown.family].home is none and world.followed_figure() is none
   }
 
-  Arrow(try lead_of(scene), scene.field.fox.at(), scene.camera.view(), window)
+  Arrow(try target_of(world), world.field.fox.at(), world.camera.view(), window)
 }
 
-fn Arrow.new(target: Lead, fox: Vec2, view: Camera2d, window: Vec2) -> Arrow {
-  way = target.at.meters() - fox
-  heading = way.normalize_or_zero()
+fn Arrow.new(target: LostBird, fox: Vec2, view: Camera2d, window: Vec2) -> Arrow {
+  offset = target.at.meters() - fox
+  heading = offset.normalize_or_zero()
   at = (fox + heading * clearance - view.top_left) / view.size * window + heading * margin
   Arrow {
     family: target.family,
     at: at.min(window - room).max(room),
-    degrees: way.x.atan2(-way.y) / tau * 360,
-    distance: "{way.length().round().to_int_clamped()} m",
+    degrees: offset.x.atan2(-offset.y) / tau * 360,
+    distance: "{offset.length().round().to_int_clamped()} m",
   }
 }
 
-fn lead_of(scene: World) -> Lead? {
-  // In a hunt, it leads to a bird that's in the air, or else to a place that the calls have
+fn target_of(world: World) -> LostBird? {
+  // In a hunt, it points to a bird that's in the air, or else to a place that the calls have
   // cleared.
-  claim if result is some(found) and scene.field.is_hunt_on() {
-    rings.have_cleared(scene.field.calls, found.at.meters(), scene.field.time())
-      or any member in scene.field.flock.families[found.family].birds {
+  claim if result is some(found) and world.field.is_hunt_on() {
+    rings.have_cleared(world.field.calls, found.at.meters(), world.field.time())
+      or any member in world.field.flock.families[found.family].birds {
         member.at == found.at and member.is_flying()
       }
   }
 
-  if scene.followed_figure() is not none { return none }
-  meadow = scene.field
-  lead.find(
+  if world.followed_figure() is not none { return none }
+  meadow = world.field
+  lost_bird.find(
     meadow.flock.families,
     Spot.from_meters(meadow.fox.at()),
     member => is_hidden(member, meadow),

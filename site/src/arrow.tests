@@ -1,7 +1,7 @@
 // The arrow: first its geometry, then which bird it picks in a World, and last how the page shows
 // it.
 import test_tabs { BoundingBox, css, role }
-import ./field/lead { beside_fox, fox_spot, lost_at, meadow_of }
+import ./field/lost_bird { beside_fox, fox_spot, lost_at, meadow_of }
 import ./field/poses { Figure }
 import ./scene/light
 import ./testing/playing { point_of, run, searching, world_in_hunt }
@@ -14,7 +14,7 @@ fn arrow_to(right: Int, down: Int, pixels_a_meter: F32 = 10) -> Arrow? {
   families = meadow_of([lost_at(beside_fox(right, down))], 12)
   size = phone / pixels_a_meter
   view = Camera2d { top_left: fox_spot.meters() - size / 2, size }
-  Arrow(try lead.find(families, fox_spot, _ => false), fox_spot.meters(), view, phone)
+  Arrow(try lost_bird.find(families, fox_spot, _ => false), fox_spot.meters(), view, phone)
 }
 
 test "a bird 30 m to the right and 40 m below has an arrow that way, which reads 50 m" {
@@ -40,7 +40,7 @@ test "the arrow is turned from straight up, and its distance is to the nearest m
 test "the arrow stays in the window, even if the fox is outside it" {
   view = Camera2d { top_left: vec2(100, 40), size: vec2(40, 80) }
   fox = vec2(each(F32(1), F32(100), F32(140), F32(239)), each(F32(1), F32(40), F32(120), F32(159)))
-  at = Arrow(Lead { family: 0, at: fox_spot }, fox, view, phone).at
+  at = Arrow(LostBird { family: 0, at: fox_spot }, fox, view, phone).at
   expect 22 <= at.x <= 378 and 30 <= at.y <= 770
 }
 
@@ -54,12 +54,13 @@ fn lost_birds(world: World) -> List<(Size, Bird)> {
 
 fn gap(at: Spot, world: World) -> F32 { (at.meters() - world.field.fox.at()).length() }
 
-// The ticket's rule, to within the centimeter that the fox's place is rounded to. Returns whether
-// there's an arrow.
-fn expect_ticket(world: World) -> ignorable Bool {
+// While 20 families or fewer are searching, the arrow points to the nearest lost bird, unless
+// that's less than 10 m off. This allows for the centimeter that the fox's place is rounded to, and
+// returns whether there's an arrow.
+fn expect_nearest_lost(world: World) -> ignorable Bool {
   lost = lost_birds(world)
   nearest = lost.map(((_, member)) => gap(member.at, world)).min() else 0
-  if lead_of(world) is some(found) {
+  if target_of(world) is some(found) {
     expect searching(world) <= 20 and nearest > 9.99 and gap(found.at, world) < nearest + 0.02
     expect lost.any(((family, member)) => family == found.family and member.at == found.at)
     return true
@@ -83,34 +84,34 @@ test "the arrow comes with the 20th family, keeps up, and goes after another flu
   world.obey(:flush)
   lead_to_corner(edit world)
   while searching(world) > 20 {
-    expect lead_of(world) is none
+    expect target_of(world) is none
     world.obey(:call_off)
     world.step()
   }
 
   // The fox stands, then goes back to its own hunting, and then is led.
   var shown_wild = 0, shown_led = 0
-  expect expect_ticket(world)
+  expect expect_nearest_lost(world)
   for step in 0..20 * 60 {
     if step == 18 * 60 { world.obey(:hold(vec2(0.9, 0.2))) }
     world.step()
-    if not expect_ticket(world) { continue }
+    if not expect_nearest_lost(world) { continue }
     if world.field.is_fox_wild() { shown_wild += 1 } else if step > 18 * 60 { shown_led += 1 }
   }
 
-  expect shown_wild > 100 and shown_led > 100 and lead_of(world) is not none
+  expect shown_wild > 100 and shown_led > 100 and target_of(world) is not none
   world.obey(:follow_quail)
-  expect lead_of(world) is none
+  expect target_of(world) is none
   world.obey(:follow_fox)
-  expect expect_ticket(world)
+  expect expect_nearest_lost(world)
 
   world.obey(:flush)
   while searching(world) <= 20 {
     world.step()
-    expect_ticket(world)
+    expect_nearest_lost(world)
   }
 
-  expect lead_of(world) is none
+  expect target_of(world) is none
 }
 
 test "after a pounce in a calm field, the arrow shows only while that whole family is 10 m off" {
@@ -122,24 +123,24 @@ test "after a pounce in a calm field, the arrow shows only while that whole fami
     run(edit world, 1s)
   }
 
-  expect lead_of(world) is none
+  expect target_of(world) is none
   prey = world.field.figures.min_by(figure => (figure.after.at - world.field.fox.at()).length())
   roost = copy (prey else panic("There are birds."))
   world.obey(:tap(point_of(world, roost.after.at)))
   while searching(world) == 0 { world.step() }
-  expect searching(world) == 1 and lead_of(world) is none
+  expect searching(world) == 1 and target_of(world) is none
 
   // The fox backs off along the meadow's edge, since no bird would call beside it.
   var shown = 0, arrived = 0
   for step in 0..300 * 60 {
     if searching(world) == 0 { break }
-    if expect_ticket(world) { shown += 1 } else { arrived += 1 }
-    expect (lead_of(world)?.family else roost.family) == roost.family
+    if expect_nearest_lost(world) { shown += 1 } else { arrived += 1 }
+    expect (target_of(world)?.family else roost.family) == roost.family
     world.obey(if 5 * 60 < step < 15 * 60 { :hold(vec2(1, 0)) } else { :call_off })
     world.step()
   }
 
-  expect shown > 60 and arrived > 60 and searching(world) == 0 and lead_of(world) is none
+  expect shown > 60 and arrived > 60 and searching(world) == 0 and target_of(world) is none
 }
 
 // Whether a call was made so near that its patch might reach a place.
@@ -147,12 +148,12 @@ fn is_near_call(at: Spot, world: World, reach: F32) -> Bool {
   world.field.calls.any(call => (call.at - at.meters()).length() < reach)
 }
 
-test "late in a hunt, the arrow leads to callers, and takes no notice of birds under the fog" {
+test "late in a hunt, the arrow points to callers, and takes no notice of birds under the fog" {
   set_time_limit(5m)
   var world = world_in_hunt(), shown = 0, past_hidden = 0, withheld = 0
   if each(false, true) { lead_to_corner(edit world) }
   while world.field.is_hunt_on() {
-    found = lead_of(world)
+    found = target_of(world)
     if searching(world) > 20 {
       expect found is none
     } else {
@@ -189,18 +190,18 @@ test "late in a hunt, the arrow leads to callers, and takes no notice of birds u
   expect shown > 50 and past_hidden > 20 and withheld > 0
 
   // Once it's over, every lost bird counts again.
-  expect_ticket(world)
+  expect_nearest_lost(world)
 }
 
 fn words(view: Viewing) -> List<Text> { view.tab.texts(css(".arrow")) }
 
-fn way_to(figure: Figure, view: Viewing) -> Vec2 { figure.after.at - view.twin.field.fox.at() }
+fn offset_to(figure: Figure, view: Viewing) -> Vec2 { figure.after.at - view.twin.field.fox.at() }
 
 fn nearest_lost(view: Viewing) -> Figure {
   meadow = view.twin.field
   meadow.figures
       .filter(figure => meadow.flock.families[figure.family].home is none)
-      .min_by(figure => way_to(figure, view).length())
+      .min_by(figure => offset_to(figure, view).length())
     else panic("No bird is lost.")
 }
 
@@ -215,29 +216,29 @@ fn styled(view: Viewing, target: Str, words: Str, unit: Str) -> F32 {
   F32(rest.cut_text(unit).0.to_float() else panic("It's styled as {style}."))
 }
 
-// The arrow is beside the fox, on the bird's side of it, and is turned that way. Its icon points
+// The arrow is beside the fox, on the bird's side of it, and is turned that offset. Its icon points
 // up.
 fn expect_arrow_to(bird: Figure, view: Viewing) {
-  way = way_to(bird, view)
-  expect words(view) == ["{way.length().round().to_int_clamped()} m"]
+  offset = offset_to(bird, view)
+  expect words(view) == ["{offset.length().round().to_int_clamped()} m"]
   expect styled(view, ".arrow", "oklch(0.76 0.17 ", ")") == F32(light.family_hue(bird.family))
   turn = shading.direction(styled(view, ".arrow svg", "rotate: ", "deg") / 360 * tau)
-  expect vec2(0, -1).rotate(turn).dot(way.normalize_or_zero()) > 0.9999
+  expect vec2(0, -1).rotate(turn).dot(offset.normalize_or_zero()) > 0.9999
 
   at = middle(view.tab.bounding_box(css(".arrow svg")))
-  offset = at - view.pixel_of(view.twin.field.fox.at())
-  expect 28 < offset.length() < 60
-    and offset.normalize_or_zero().dot(way.normalize_or_zero()) > 0.999
+  from_fox = at - view.pixel_of(view.twin.field.fox.at())
+  expect 28 < from_fox.length() < 60
+    and from_fox.normalize_or_zero().dot(offset.normalize_or_zero()) > 0.999
 
   // Its words are on the side that's away from the fox.
-  expect (middle(view.tab.bounding_box(css(".arrow span"))).y < at.y) == (way.y < 0)
+  expect (middle(view.tab.bounding_box(css(".arrow span"))).y < at.y) == (offset.y < 0)
 }
 
 // Runs the fox away from the lost birds that it has been keeping silent.
 fn run_clear(edit view: Viewing) {
   view.hold(vec2(0.75, 0.75))
   view.skip(3s)
-  while way_to(nearest_lost(view), view).length() < 20 { view.skip(500ms) }
+  while offset_to(nearest_lost(view), view).length() < 20 { view.skip(500ms) }
   view.let_go()
 }
 
@@ -270,7 +271,7 @@ test "late in a search an arrow shows the way, at any zoom, and a tap goes throu
   expect view.tab.bounding_box(css(".arrow span")).height == height
 
   // A turned icon's box is wider by the sine and the cosine of its angle.
-  heading = way_to(nearest_lost(view), view).normalize_or_zero().abs()
+  heading = offset_to(nearest_lost(view), view).normalize_or_zero().abs()
   icon = view.tab.bounding_box(css(".arrow svg"))
   expect (F32(icon.width) / (heading.x + heading.y) - 22).abs() < 0.1
 
@@ -326,7 +327,7 @@ test "in a hunt, the page has no arrow for a bird under the fog, and has one whe
     meadow = copy view.twin.field
     member = meadow.flock.families[bird.family].birds[bird.rank]
     if view.is_quiet(bird.after.at) {
-      expect words(view) != ["{way_to(bird, view).length().round().to_int_clamped()} m"]
+      expect words(view) != ["{offset_to(bird, view).length().round().to_int_clamped()} m"]
       withheld += 1
     } else if 5 <= meadow.tick() - member.called_at <= 15 {
       expect_arrow_to(bird, view)

@@ -6,6 +6,7 @@ import ./arrow { Arrow }
 import ./diary { Diary }
 import ./field/flock { family_count }
 import ./keys { Action }
+import ./labels { Label }
 import ./scene/light
 import ./score { Score }
 import ./sound
@@ -45,18 +46,27 @@ pub view Hud(status: Status) {
   <tooltips.Tooltips/>
 }
 
-pub view Waymark(way: Arrow) {
+// The card says all that these do, for those who can't see them.
+pub view LabelsView(labels: [Label]) {
+  <div class="names" aria-hidden="true">
+    for label in labels {
+      <span style.left="{F64(label.at.x)}px" style.top="{F64(label.at.y)}px">{label.name}</span>
+    }
+  </div>
+}
+
+pub view ArrowView(arrow: Arrow) {
   <div
     class="arrow"
-    class.upward={way.degrees.abs() < 90}
+    class.upward={arrow.degrees.abs() < 90}
     role="img"
-    aria-label="A lost bird, {way.distance} away"
-    style.left="{F64(way.at.x)}px"
-    style.top="{F64(way.at.y)}px"
-    style.color="oklch(0.76 0.17 {light.family_hue(way.family)})"
+    aria-label="A lost bird, {arrow.distance} away"
+    style.left="{F64(arrow.at.x)}px"
+    style.top="{F64(arrow.at.y)}px"
+    style.color="oklch(0.76 0.17 {light.family_hue(arrow.family)})"
   >
-    <Icon name={icons.navigation_2} style.rotate="{F64(way.degrees)}deg"/>
-    <span>{way.distance}</span>
+    <Icon name={icons.navigation_2} style.rotate="{F64(arrow.degrees)}deg"/>
+    <span>{arrow.distance}</span>
   </div>
 }
 

@@ -14,9 +14,9 @@ const room: Vec2 = vec2(60, 17)
 const drop: F32 = 0.6
 
 // `window` is the size of the picture, in pixels. A mark that's outside it has no label.
-pub fn place(scene: World, window: Vec2) -> List<Label> {
-  figure = scene.followed_figure() else return []
-  (covey, view) = (scene.field.flock.families[figure.family], scene.camera.view())
+pub fn lay_out(world: World, window: Vec2) -> List<Label> {
+  figure = world.followed_figure() else return []
+  (covey, view) = (world.field.flock.families[figure.family], world.camera.view())
   var labels = List<Label>()
   for rank, clue in covey.birds[figure.rank].clues {
     if rank == figure.rank or clue.is_in_sight(covey.now) { continue }

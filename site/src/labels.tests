@@ -5,7 +5,7 @@ test "each mark in the picture has the name that the card gives that relative" {
   var world = World(), named = 0
   run(edit world, 20s)
   window = vec2(1600, 1000)
-  expect place(world, window).is_empty()
+  expect lay_out(world, window).is_empty()
   for _ in 0..30 {
     world.obey(:follow_quail)
     run(edit world, 500ms)
@@ -13,7 +13,7 @@ test "each mark in the picture has the name that the card gives that relative" {
     var clues = copy world.field.flock.families[figure.family].birds[figure.rank].clues
     _ = clues.remove(figure.rank)
     page = world.status().diary else panic("It has a diary.")
-    labels = place(world, window)
+    labels = lay_out(world, window)
     for row, entry in page.relatives {
       mark = point_of(world, clues[row].at.meters()) * window
       is_marked = entry.news.contains(" ago") and 0 <= mark.x <= 1600 and 0 <= mark.y <= 1000

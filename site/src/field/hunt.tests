@@ -4,8 +4,9 @@ import ../rules/spot { Spot }
 import ./field { Field }
 import ./fox
 
-// The ticket's four conditions, as an onlooker would apply them to a whole hunt. Birds are numbered
-// straight through the field.
+// The rule for feathers, as an onlooker would apply it to a whole hunt. A bird that a landing
+// flushes gives one if it's lost, knew of no fox as the leap began, and hasn't given one yet. Birds
+// are numbered straight through the field.
 type Referee { knew: List<Bool> = [], given: List<Int> = [], refusals: Int = 0 }
 
 // Each bird, with whether its family is searching.

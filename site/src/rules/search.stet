@@ -25,7 +25,7 @@ pub fn goal(bird: Bird, now: Int) -> Vec2? {
     return leader.at.meters() + direction(F32(bird.rank) * 2.4) * 1.2
   }
 
-  if lead(bird, now) is some(clue) { return clue.at.meters() }
+  if clue_to_follow(bird, now) is some(clue) { return clue.at.meters() }
   cast_about(bird, now)
 }
 
@@ -36,8 +36,8 @@ pub fn is_shaken(bird: Bird, now: Int) -> Bool {
 
 fn elders(bird: Bird) -> [Clue] { bird.clues[..bird.rank] }
 
-// A clue that's worth following. A bird goes a long way on an elder's, and a few steps on others.
-fn lead(bird: Bird, now: Int) -> Clue? {
+// A bird goes a long way on an elder's clue, and a few steps on another's.
+fn clue_to_follow(bird: Bird, now: Int) -> Clue? {
   if elders(bird).first_where(clue => is_warm(clue, bird, now, 5 * second)) is some(clue) {
     return clue
   }

@@ -16,8 +16,8 @@ data Mark { from: Vec2, at: Vec2, color: Rgb, doubt: F32, weight: F32, is_bird: 
 
 const fox_color = rgb(1, 0.25, 0.03)
 
-pub fn draw(edit pass: RenderPass, world: Field, figure: Figure, lighting: Light) {
-  marks = gpu.Buffer.of(marks_of(world, figure))
+pub fn draw(edit pass: RenderPass, meadow: Field, figure: Figure, lighting: Light) {
+  marks = gpu.Buffer.of(marks_of(meadow, figure))
   pass.draw_quads(
     marks,
     :premultiplied,
@@ -32,11 +32,11 @@ pub fn draw(edit pass: RenderPass, world: Field, figure: Figure, lighting: Light
   )
 }
 
-fn marks_of(world: Field, figure: Figure) -> List<Mark> {
-  covey = world.flock.families[figure.family]
+fn marks_of(meadow: Field, figure: Figure) -> List<Mark> {
+  covey = meadow.flock.families[figure.family]
   member = covey.birds[figure.rank]
-  from = figure.before.mix(figure.after, world.tick_progress()).at
-  sight = F32(world.fog.sight_from(member.at)) / F32(spot.meter)
+  from = figure.before.mix(figure.after, meadow.tick_progress()).at
+  sight = F32(meadow.fog.sight_from(member.at)) / F32(spot.meter)
 
   var marks: List<Mark> = [
     Mark { from, at: from, color: white, doubt: sight, weight: 0.55, is_bird: false },

@@ -1,4 +1,4 @@
-// The way to the last lost birds: which one the fox's arrow points to, if any.
+// Which of the last lost birds the fox's arrow points to, if any.
 import ../rules/bird { Bird }
 import ../rules/family { Family }
 import ../rules/spot { Spot, meter }
@@ -9,18 +9,18 @@ const most_searching = 20
 const arrival = 10 * meter
 
 // A lost bird's family, and where the bird is.
-pub data Lead { family: Size, at: Spot }
+pub data LostBird { family: Size, at: Spot }
 
 // A bird of that family is at that place and isn't hidden, and the family is still searching.
-pub spec fn is_lost(lead: Lead, families: [Family], is_hidden: pure fn(Bird) -> Bool) -> Bool {
-  families.get(lead.family) is some(covey)
+pub spec fn is_lost(found: LostBird, families: [Family], is_hidden: pure fn(Bird) -> Bool) -> Bool {
+  families.get(found.family) is some(covey)
     and covey.home is none
-    and any member in covey.birds { member.at == lead.at and not is_hidden(member) }
+    and any member in covey.birds { member.at == found.at and not is_hidden(member) }
 }
 
 // Birds that the picture mustn't give away are passed over altogether. If one could put the arrow
 // out by being the nearest, that would give it away too.
-pub fn find(families: [Family], fox: Spot, is_hidden: pure fn(Bird) -> Bool) -> Lead? {
+pub fn find(families: [Family], fox: Spot, is_hidden: pure fn(Bird) -> Bool) -> LostBird? {
   spec are_few = families.count(covey => covey.home is none) <= 20
 
   // It's the nearest lost bird that isn't hidden, and is at least 10 m off.
@@ -54,16 +54,16 @@ pub fn find(families: [Family], fox: Spot, is_hidden: pure fn(Bird) -> Bool) -> 
   if fox.distance_squared(nearest.at) < arrival * arrival { none } else { nearest }
 }
 
-fn lost_birds(families: [Family], is_hidden: pure fn(Bird) -> Bool) -> List<Lead> {
+fn lost_birds(families: [Family], is_hidden: pure fn(Bird) -> Bool) -> List<LostBird> {
   claim every found in result { is_lost(found, families, is_hidden) }
   claim every id, covey in families { are_listed(id, covey, is_hidden, result) }
 
-  var lost = List<Lead>()
+  var lost = List<LostBird>()
   for id, covey in families {
     if covey.home is not none { continue }
     lost += covey.birds
       .filter(member => not is_hidden(member))
-      .map(member => Lead { family: id, at: member.at })
+      .map(member => LostBird { family: id, at: member.at })
   }
 
   lost
@@ -73,9 +73,9 @@ spec fn are_listed(
   id: Size,
   covey: Family,
   is_hidden: pure fn(Bird) -> Bool,
-  lost: [Lead],
+  lost: [LostBird],
 ) -> Bool {
   covey.home is not none or every member in covey.birds {
-    is_hidden(member) or lost.has(Lead { family: id, at: member.at })
+    is_hidden(member) or lost.has(LostBird { family: id, at: member.at })
   }
 }
