@@ -1,12 +1,10 @@
-// The arrow beside the fox, which points to the last lost birds. It lies over the
-// picture, so it's placed in the page's pixels.
+// The arrow beside the fox, which points to the last lost birds. It lies over the picture, so it's
+// placed in the page's pixels.
 import math { tau }
 import shading { Camera2d, Vec2, vec2 }
-import ./field/field { Field }
 import ./field/lost_bird { LostBird }
-import ./rules/bird { Bird }
 import ./rules/spot { Spot }
-import ./scene/rings
+import ./scene/hiding
 import ./world { World }
 
 // `at` is the middle of the arrow, and `degrees` is how far it's turned clockwise from straight up.
@@ -46,7 +44,7 @@ fn target_of(world: World) -> LostBird? {
   // In a hunt, it points to a bird that's in the air, or else to a place that the calls have
   // cleared.
   claim if result is some(found) and world.field.is_hunt_on() {
-    rings.have_cleared(world.field.calls, found.at.meters(), world.field.time())
+    hiding.have_cleared(world.field.calls, found.at.meters(), world.field.time())
       or any member in world.field.flock.families[found.family].birds {
         member.at == found.at and member.is_flying()
       }
@@ -57,13 +55,6 @@ fn target_of(world: World) -> LostBird? {
   lost_bird.find(
     meadow.flock.families,
     Spot.from_meters(meadow.fox.at()),
-    member => is_hidden(member, meadow),
+    member => hiding.is_hidden(member, meadow),
   )
-}
-
-// A hunt must never give away a bird on the ground where no call has cleared the fog.
-fn is_hidden(member: Bird, meadow: Field) -> Bool {
-  meadow.is_hunt_on()
-    and not member.is_flying()
-    and not rings.have_cleared(meadow.calls, member.at.meters(), meadow.time())
 }

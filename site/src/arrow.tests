@@ -3,6 +3,7 @@
 import test_tabs { BoundingBox, css, role }
 import ./field/lost_bird { beside_fox, fox_spot, lost_at, meadow_of }
 import ./field/poses { Figure }
+import ./rules/bird { Bird }
 import ./scene/light
 import ./testing/playing { point_of, run, searching, world_in_hunt }
 import ./testing/viewing { Viewing, page_in_hunt, window_size }

@@ -1,5 +1,6 @@
-// What a hunt hides, as the page draws it.
-import shading { Rgb, Vec2, vec2 }
+// What a hunt hides, as the page draws it. quail.tests, threads.tests and mist.tests run each
+// shader's part without a page, and ../arrow.tests has the arrow's.
+import shading { Rgb }
 import test_tabs
 import ../testing/viewing { Viewing, first_print, is_brown, is_fog, page_in_hunt, until_forgotten }
 import ./quail

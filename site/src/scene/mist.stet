@@ -42,10 +42,6 @@ pub fn hidden_at(at: Vec2, veil: Texture, lighting: Light) -> F32 {
   veil.sample(lighting.uv_of(at)).a
 }
 
-// How much a call has uncovered a place where the fog hides this much, from 0 to 1. With no call,
-// even the thinnest fog hides 0.87, so this is then exactly 0.
-pub fn uncovered(hidden: F32) -> F32 { smoothstep(0.7, 0.4, hidden) }
-
 // A slope that falls away toward the sun is lit by it. `depth` is 1 for the usual thickness.
 fn paint(air: Vec2, sunward_air: Vec2, depth: F32, voice: Rgba, lighting: Light) -> Rgba {
   (heap, wisps) = billows(air, lighting.time)
@@ -56,7 +52,8 @@ fn paint(air: Vec2, sunward_air: Vec2, depth: F32, voice: Rgba, lighting: Light)
   sky = lighting.sky
   color = sky.shade.mix(sky.haze, smoothstep(0.05, 0.7, height)).mix(sky.crest, sunlit * 0.9)
 
-  // The wisps are the last to clear, which gives a patch its ragged edge.
+  // The wisps are the last to clear, which gives a patch its ragged edge. With no call, even the
+  // thinnest fog hides 0.87, which hiding.stet relies on.
   left = saturate(1 - voice.a * max(2.7 - wisps * 2 - heap * 0.8, 1.02))
   hidden = (1 - exp(-2.1 - depth * heap * 2.6)) * left.pow(1.8)
   stain(color, voice.rgb() * (0.25 + wisps * wisps * 2.6), hidden)

@@ -1,6 +1,6 @@
 import random
 import shading { Camera2d }
-import ./rings
+import ./hiding { ample_clearing, uncovered }
 
 test "no fog uncovers the ground without a call, however thin it is or whatever glows on it" {
   var dice = random.new(each(0..4))
@@ -11,7 +11,6 @@ test "no fog uncovers the ground without a call, however thin it is or whatever 
     glow = shading.rgb(1, 0.5, 0) * F32(dice.below(3))
     expect uncovered(paint(at, at + 1, depth, glow.with_alpha(0), lighting).a) == 0
     expect uncovered(paint(at, at + 1, depth, glow.with_alpha(1), lighting).a) == 1
-    expect uncovered(paint(at, at + 1, depth, glow.with_alpha(rings.ample_clearing), lighting).a)
-      > 0.6
+    expect uncovered(paint(at, at + 1, depth, glow.with_alpha(ample_clearing), lighting).a) > 0.6
   }
 }

@@ -7,13 +7,14 @@ import shading {
 }
 import ../field/poses { Pose }
 import ../world { World }
+import ./hiding
 import ./ink { cover, oval, over, taper }
 import ./light { Light }
 import ./mist
 
 // `gait` goes from 0 when it's still to 1 when it walks. `phase` keeps birds out of step. The fog
-// doesn't hide a bird that `is_revealed`, and hides all of one that `is_quarry`, which is any bird
-// on the ground in a hunt.
+// doesn't hide a bird that `is_revealed`, and hides all of one that `needs_patch`, as hiding.stet
+// explains.
 data Quail {
   pose: Pose,
   color: Rgb,
@@ -21,7 +22,7 @@ data Quail {
   gait: F32,
   phase: F32,
   is_revealed: Bool,
-  is_quarry: Bool,
+  needs_patch: Bool,
   is_alarmed: Bool,
 }
 
@@ -50,7 +51,7 @@ pub fn draw(edit pass: RenderPass, world: World, level: Level, veil: Texture, li
     :premultiplied,
     bird => Quad.square(bird + alarm_offset, 0.4 + lighting.pixel),
     (pixel, bird) => {
-      shown = mist.uncovered(mist.hidden_at(bird, veil, lighting))
+      shown = hiding.uncovered(mist.hidden_at(bird, veil, lighting))
       alarm(pixel.position_2d() - bird - alarm_offset, lighting) * shown
     },
   )
@@ -62,7 +63,7 @@ fn in_view(world: World, level: Level, lighting: Light) -> List<Quail> {
     if is_flying == (level == :air) and lighting.shows(figure.after.at, 5) {
       covey = world.field.flock.families[figure.family]
       member = covey.birds[figure.rank]
-      is_quarry = world.field.is_hunt_on() and figure.after.lift == 0
+      needs_patch = hiding.figure_needs_patch(figure, world.field)
       Quail {
         pose: figure.before.mix(figure.after, world.field.tick_progress()),
         color: light.family_color(figure.family),
@@ -70,8 +71,8 @@ fn in_view(world: World, level: Level, lighting: Light) -> List<Quail> {
         gait: saturate((figure.after.at - figure.before.at).length() * 10),
         phase: F32(figure.family * 8 + figure.rank),
         is_revealed: world.reveals(figure),
-        is_quarry,
-        is_alarmed: is_quarry and member.known_fox(covey.now) is not none,
+        needs_patch,
+        is_alarmed: needs_patch and member.known_fox(covey.now) is not none,
       }
     } else {
       none
@@ -83,7 +84,7 @@ fn in_view(world: World, level: Level, lighting: Light) -> List<Quail> {
 fn Quail.through_fog(self, offset: Vec2, hidden: F32, lighting: Light) -> Rgba {
   depth = if @is_revealed { 0 } else { smoothstep(0.7, 0, @pose.lift) }
   buried = hidden * depth
-  shown = if @is_quarry { mist.uncovered(hidden) } else { 1 }
+  shown = hiding.share_shown(@needs_patch, hidden)
   @fogged(@paint(offset, buried, lighting), buried, lighting) * shown
 }
 

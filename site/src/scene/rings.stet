@@ -1,5 +1,6 @@
 // Calls, as rings of color. They're drawn on a texture of their own, whose color is the light that
-// they throw on the fog, and whose alpha is how much of it they clear.
+// they throw on the fog, and whose alpha is how much of it they clear. In a hunt, that decides
+// which birds show (hiding.stet).
 import gpu
 import graphics { Frame, Texture }
 import shading { Quad, Rgb, Rgba, Vec2, black, exp, noise, smoothstep, transparent }
@@ -12,23 +13,23 @@ data Ring { at: Vec2, age: F32, reach: F32, color: Rgb }
 // A faint ripple runs on past the clear patch, to this many times its reach.
 const overshoot: F32 = 2.2
 
-// Where the rings clear this much, a bird shows plainly in the thickest fog and the brightest glow.
-pub const ample_clearing: F32 = 0.7
+// Nothing of a ring shows this many meters from its call. The widest ripple ends at 13.2 m, and the
+// fog can bend it by about two more.
+const out_of_range: F32 = 16
 
 fn Ring.new(call: Call, time: F32, color: Rgb) -> Ring {
   Ring { at: call.at, age: time - call.time, reach: if call.is_answer { 4.6 } else { 6 }, color }
 }
 
-// Whether a place is well inside a patch that the calls have cleared. The ragged edge of one, which
-// only the GPU knows, doesn't count.
-pub fn have_cleared(heard: [Call], at: Vec2, time: F32) -> Bool {
-  near = heard.filter(call => (call.at - at).length() < 16)
-  near.sum(call => Ring(call, time, black).paint(at).a) >= ample_clearing
+// The alpha that the rings' texture has at a place, worked out without the GPU.
+pub fn clearing_at(heard: [Call], at: Vec2, time: F32) -> F32 {
+  near = heard.filter(call => (call.at - at).length() < out_of_range)
+  near.sum(call => Ring(call, time, black).paint(at).a)
 }
 
 pub fn render(edit frame: Frame, heard: [Call], lighting: Light) -> Texture {
   rings = heard
-    .filter(call => lighting.shows(call.at, 16))
+    .filter(call => lighting.shows(call.at, out_of_range))
     .map(call => Ring(call, lighting.time, light.family_color(call.family)))
 
   frame.render_to_texture(
@@ -66,11 +67,3 @@ fn Ring.paint(self, at: Vec2) -> Rgba {
 fn spread(age: F32) -> F32 { 1 - exp(max(age, 0) * -1.5) }
 
 fn band(off: F32, width: F32) -> F32 { exp(-(off / width).powi(2)) }
-
-test "a call clears the place around it, but not at once, far off or as it dies away" {
-  at = shading.vec2(50, 50)
-  heard = [Call { at, family: 0, time: 100, is_answer: each(false, true) }]
-  expect have_cleared(heard, at, 100.1) and have_cleared(heard, at + 1.5, 102)
-  expect not have_cleared(heard, at + 1.5, 100.1) and not have_cleared(heard, at + 4, 102)
-  expect not have_cleared(heard, at, 103.5) and not have_cleared([], at, 102)
-}

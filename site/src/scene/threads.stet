@@ -4,6 +4,7 @@ import gpu
 import graphics { RenderPass, Texture }
 import shading { Quad, Rgb, Rgba, Vec2, exp, fract, mix, smoothstep, vec2 }
 import ../field/trails { Stride, Trail, loose_lifetime, tied_lifetime }
+import ./hiding
 import ./ink { cover, taper }
 import ./light { Light }
 import ./mist
@@ -73,8 +74,7 @@ fn Thread.paint(
   amount = prints * mix(max(faint * 0.5, lit * 0.9), max(faint.sqrt(), lit) * 0.95, clear)
     + line * (faint * 0.1 + lit * 0.4)
 
-  // In a hunt, only a reunion's light shows footprints through the fog.
-  shown = if is_hunt_on and lit == 0 { mist.uncovered(hidden) } else { 1 }
+  shown = hiding.share_shown(hiding.stride_needs_patch(lit, is_hunt_on), hidden)
   (@color * (1.25 + flash * 0.5) + 0.08 + flash * 0.12).opaque() * (min(amount + halo, 1) * shown)
 }
 
