@@ -62,15 +62,18 @@ canvas {
 .diary .present span { color: #a9eab4; }
 .diary .legend { color: #c3cbe0; }
 
+/* A little label, for a relative's name or the arrow's distance. */
+.names span, .arrow span { translate: -50%; padding: 0 5px; border-radius: 8px; background: var(--glass); color: #f4f1ec; font-size: 11px; line-height: 16px; }
+
 /* labels.stet gives each name 60 by 17 pixels. */
 .names { position: fixed; inset: 0; pointer-events: none; user-select: none; }
-.names span { position: absolute; translate: -50%; padding: 0 5px; border-radius: 8px; background: var(--glass); color: #f4f1ec; font-size: 11px; line-height: 16px; }
+.names span { position: absolute; }
 
 /* Its corner is the middle of the arrow. arrow.stet gives it 22 pixels on each side, and 30 above and below. */
 .arrow { position: fixed; pointer-events: none; user-select: none; }
 .arrow > * { position: absolute; }
 .arrow svg { inset: -11px; width: 22px; height: 22px; max-width: none; fill: currentColor; stroke: rgb(16 22 42); stroke-width: 1.5; }
-.arrow span { top: 13px; translate: -50%; padding: 0 5px; border-radius: 8px; background: var(--glass); color: #f4f1ec; font-size: 11px; line-height: 16px; font-variant-numeric: tabular-nums; white-space: nowrap; }
+.arrow span { top: 13px; font-variant-numeric: tabular-nums; white-space: nowrap; }
 .arrow.upward span { top: -29px; }
 
 /* The time left and the feathers won. */

@@ -2,6 +2,7 @@
 // placed in the page's pixels.
 import math { tau }
 import shading { Camera2d, Vec2, vec2 }
+import ./camera
 import ./field/lost_bird { LostBird }
 import ./rules/spot { Spot }
 import ./scene/hiding
@@ -31,7 +32,7 @@ pub fn lay_out(world: World, window: Vec2) -> Arrow? {
 fn Arrow.new(target: LostBird, fox: Vec2, view: Camera2d, window: Vec2) -> Arrow {
   offset = target.at.meters() - fox
   heading = offset.normalize_or_zero()
-  at = (fox + heading * clearance - view.top_left) / view.size * window + heading * margin
+  at = camera.point_of(fox + heading * clearance, view) * window + heading * margin
   Arrow {
     family: target.family,
     at: at.min(window - room).max(room),

@@ -222,7 +222,7 @@ fn styled(view: Viewing, target: Str, words: Str, unit: Str) -> F32 {
 fn expect_arrow_to(bird: Figure, view: Viewing) {
   offset = offset_to(bird, view)
   expect words(view) == ["{offset.length().round().to_int_clamped()} m"]
-  expect styled(view, ".arrow", "oklch(0.76 0.17 ", ")") == F32(light.family_hue(bird.family))
+  expect styled(view, ".arrow", "oklch(0.76 0.17 ", ")") == F32(light.family_oklch(bird.family).hue)
   turn = shading.direction(styled(view, ".arrow svg", "rotate: ", "deg") / 360 * tau)
   expect vec2(0, -1).rotate(turn).dot(offset.normalize_or_zero()) > 0.9999
 

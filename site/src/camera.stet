@@ -21,6 +21,10 @@ fn Camera.widest_span(self) -> F32 {
 // The place under a point of the window, which runs from (0, 0) to (1, 1).
 pub fn Camera.place_under(self, point: Vec2) -> Vec2 { @view().top_left + point * @view().size }
 
+// The reverse: the point of the window that a place is at. Shaders call this too, so it takes a
+// view.
+pub fn point_of(place: Vec2, view: Camera2d) -> Vec2 { (place - view.top_left) / view.size }
+
 // A factor above 1 makes things larger.
 pub fn Camera.zoom(edit self, factor: F32) {
   @wanted_span = clamp(@wanted_span / factor, closest_span, max(closest_span, @widest_span()))

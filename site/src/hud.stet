@@ -56,6 +56,8 @@ pub view LabelsView(labels: [Label]) {
 }
 
 pub view ArrowView(arrow: Arrow) {
+  color = light.family_oklch(arrow.family)
+
   <div
     class="arrow"
     class.upward={arrow.degrees.abs() < 90}
@@ -63,7 +65,7 @@ pub view ArrowView(arrow: Arrow) {
     aria-label="A lost bird, {arrow.distance} away"
     style.left="{F64(arrow.at.x)}px"
     style.top="{F64(arrow.at.y)}px"
-    style.color="oklch(0.76 0.17 {light.family_hue(arrow.family)})"
+    style.color="oklch({color.lightness} {color.chroma} {color.hue})"
   >
     <Icon name={icons.navigation_2} style.rotate="{F64(arrow.degrees)}deg"/>
     <span>{arrow.distance}</span>
@@ -71,10 +73,12 @@ pub view ArrowView(arrow: Arrow) {
 }
 
 view DiaryCard(page: Diary) {
+  color = light.family_oklch(page.family)
+
   <aside
     class="diary glass"
     aria-label="What this quail knows"
-    style.border-color="oklch(0.76 0.17 {light.family_hue(page.family)})"
+    style.border-color="oklch({color.lightness} {color.chroma} {color.hue})"
   >
     <header>
       <hgroup><h2>{page.name}</h2><p>"{page.doing} · {page.count}"</p></hgroup>

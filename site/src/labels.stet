@@ -1,5 +1,6 @@
 // The names on a followed bird's marks. They're words on the page, so they're placed in its pixels.
 import shading { Vec2, vec2 }
+import ./camera
 import ./diary
 import ./world { World }
 
@@ -20,7 +21,7 @@ pub fn lay_out(world: World, window: Vec2) -> List<Label> {
   var labels = List<Label>()
   for rank, clue in covey.birds[figure.rank].clues {
     if rank == figure.rank or clue.is_in_sight(covey.now) { continue }
-    point = (clue.at.meters() - view.top_left) / view.size
+    point = camera.point_of(clue.at.meters(), view)
     if not (0 <= point.x <= 1 and 0 <= point.y <= 1) { continue }
     at = (point + vec2(0, drop / view.size.y)) * window
     labels.push(Label { name: diary.name_of(figure.family, rank), at })

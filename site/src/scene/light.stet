@@ -2,6 +2,7 @@
 // colors.
 import math { tau }
 import shading { Camera2d, Rgb, Vec2, black, direction, floor, fract, rgb, smoothstep, srgb }
+import ../camera
 
 // `sun` lights the ground. The fog is `shade` in its hollows, `haze` on its slopes, and `crest`
 // where it catches the sun.
@@ -52,7 +53,7 @@ pub fn Light.new(time: F32, view: Camera2d, pixel: F32) -> Light {
 pub fn Light.remoteness(self) -> F32 { smoothstep(55, 170, (@view.size.x * @view.size.y).sqrt()) }
 
 // Where a place in the meadow is in the picture, from (0, 0) to (1, 1).
-pub fn Light.uv_of(self, at: Vec2) -> Vec2 { (at - @view.top_left) / @view.size }
+pub fn Light.uv_of(self, at: Vec2) -> Vec2 { camera.point_of(at, @view) }
 
 // Whether a place is in the picture, or within `margin` meters of it.
 pub fn Light.shows(self, at: Vec2, margin: F32) -> Bool {
@@ -60,16 +61,23 @@ pub fn Light.shows(self, at: Vec2, margin: F32) -> Bool {
   outside.x < margin and outside.y < margin
 }
 
-// A family's hue in degrees, as CSS's oklch takes it. Turning by the golden angle keeps neighbors
-// unlike each other.
-pub fn family_hue(family: Size) -> Int { family * 1375 / 10 % 360 }
+// A color as CSS's oklch takes it, with its hue in degrees. It stays in three numbers, since a
+// style can't be given text, and a `colors.Color` would round it.
+pub data Oklch { lightness: F64, chroma: F64, hue: Int }
 
-// This is oklch(0.76 0.17 hue), so that all families are equally bright.
+// All families are equally bright. Turning by the golden angle keeps neighbors unlike each other.
+pub fn family_oklch(family: Size) -> Oklch {
+  Oklch { lightness: 0.76, chroma: 0.17, hue: family * 1375 / 10 % 360 }
+}
+
+// The same color, for a shader.
 pub fn family_color(family: Size) -> Rgb {
-  tint = direction(F32(family_hue(family)) / 360 * tau) * 0.17
-  long = (0.76 + 0.3963 * tint.x + 0.2158 * tint.y).powi(3)
-  medium = (0.76 - 0.1056 * tint.x - 0.0639 * tint.y).powi(3)
-  short = (0.76 - 0.0895 * tint.x - 1.2915 * tint.y).powi(3)
+  color = family_oklch(family)
+  lightness = F32(color.lightness)
+  tint = direction(F32(color.hue) / 360 * tau) * F32(color.chroma)
+  long = (lightness + 0.3963 * tint.x + 0.2158 * tint.y).powi(3)
+  medium = (lightness - 0.1056 * tint.x - 0.0639 * tint.y).powi(3)
+  short = (lightness - 0.0895 * tint.x - 1.2915 * tint.y).powi(3)
   rgb(
     4.0767 * long - 3.3077 * medium + 0.231 * short,
     -1.2684 * long + 2.6098 * medium - 0.3413 * short,
